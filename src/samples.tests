@@ -1,0 +1,10 @@
+// Short ways to write the values that tests need.
+import ./position { Latitude, Longitude, Position, Segment }
+
+pub fn minute(count: Int) -> Moment { Moment.epoch() + 1m * count }
+
+pub fn at(minutes: Int, lat: Latitude, lon: Longitude) -> Position {
+  Position { time: minute(minutes), lat, lon }
+}
+
+pub fn flight(start: Position, end: Position) -> Segment { Segment(start, end, 24h) }
