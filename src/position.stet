@@ -13,6 +13,7 @@ pub data Position { time: Moment, lat: Latitude, lon: Longitude }
 // A straight flight at a steady speed. Every position starts exactly one segment. If it isn't
 // joined to a later one, that segment has no length, so a lone position needs no special case.
 pub type Segment { pub readonly start: Position, pub readonly end: Position }
+  claim @start.time <= @end.time
 
 pub fn are_joined(earlier: Position, later: Position, max_silence: Duration) -> Bool {
   claim result == (0 < later.time.micros() - earlier.time.micros() <= max_silence.micros())
