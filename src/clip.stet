@@ -42,6 +42,15 @@ pub fn clip(segment: Segment, box: Bounds) -> Stretch? {
 
   claim if result is some(stretch) { stretch.has(stretch.first) }
 
+  // Most segments are nowhere near the box.
+  if not Bounds.around(segment).overlaps(box) {
+    prove every point: Fraction { not is_inside(segment, point, box) } by {
+      bounds_hide_no_crossing(segment, point, box)
+    }
+
+    return none
+  }
+
   (start, end) = (segment.start, segment.end)
   var kept = Stretch { first: Fraction { part: 0, whole: 1 }, last: Fraction { part: 1, whole: 1 } }
   kept = try kept.between(box.south.units, box.north.units, start.lat.units, end.lat.units)
@@ -88,8 +97,7 @@ fn Stretch.cut(self, start: Int, end: Int) -> Stretch? {
 
 // A search may skip a segment whose bounds don't overlap its box.
 pub proof fn bounds_hide_no_crossing(segment: Segment, point: Fraction, box: Bounds) {
-  require is_inside(segment, point, box)
-  claim Bounds.around(segment).overlaps(box)
+  claim if is_inside(segment, point, box) { Bounds.around(segment).overlaps(box) }
 
   (start, end) = (segment.start, segment.end)
   stays_between_ends(box.south.units, box.north.units, start.lat.units, end.lat.units, point)
@@ -110,8 +118,9 @@ pub proof fn bounds_hide_no_crossing(segment: Segment, point: Fraction, box: Bou
 }
 
 proof fn stays_between_ends(low: Int, high: Int, start: Int, end: Int, point: Fraction) {
-  require is_between(low, high, start, end, point)
-  claim low <= max(start, end) and min(start, end) <= high
+  claim if is_between(low, high, start, end, point) {
+    low <= max(start, end) and min(start, end) <= high
+  }
 }
 
 // Returns when the bird reaches `point`, rounded up to a microsecond.
