@@ -1,0 +1,114 @@
+// A file of checksummed pages, each of which holds one value. Changes stay in memory until they're
+// committed.
+import bytes { Anywhere, Bytes }
+import crc
+import io
+
+pub const page_size = 4096
+
+// A page has its value, then zeros, and then a checksum in its last four bytes.
+const max_value_size = page_size - 4
+
+pub type PageId = Size
+
+const header_page = 0
+
+// This page has the value that was given to `create`.
+pub const root_page = 1
+
+// The count is saved so that a file that has lost its end is noticed.
+data Header is Bytes { page_count: Size }
+
+pub data Damaged { page: PageId, problem: Text }
+
+pub type Access = reading | writing
+
+pub type Pager {
+  file: io.File,
+  lock: io.Lock,
+  pub readonly page_count: Size = 0,
+  changed: Map<PageId, List<u8>> = Map(),  // These pages take the place of the file's.
+}
+
+// Fails with :exists if the folder already has pages.
+pub fn create<T: Bytes<Anywhere>>(folder: Path, root: T) {
+  io.make_folders(folder)
+  header = Header { page_count: root_page + 1 }
+  io.save_new("{folder}/pages", encode(header_page, header) + encode(root_page, root))
+}
+
+// Waits for its turn: there can be many readers or one writer.
+pub fn open(folder: Path, access: Access) -> Pager {
+  lock = io.lock("{folder}/", shared: access is :reading)
+  file = match access {
+    :reading => io.open("{folder}/pages")
+    :writing => io.open_to_write("{folder}/pages", create: false)
+  }
+
+  var pager = Pager { file, lock }
+  pager.page_count = pager.load<Header>(header_page).page_count
+  if pager.file.size() / page_size < pager.page_count {
+    fail Damaged { page: pager.page_count - 1, problem: "the file ends too soon" }
+  }
+
+  pager
+}
+
+pub fn Pager.load<T: Bytes<Anywhere> + Owned>(self, page: PageId) -> T {
+  if @changed.get(page) is some(image) { return decode<T>(page, image) }
+  decode<T>(page, read_image(@file, page))
+}
+
+pub fn Pager.store<T: Bytes<Anywhere>>(edit self, page: PageId, value: T) {
+  require page < @page_count
+
+  @changed[page] = encode(page, value)
+}
+
+// Returns a new page, in which the caller has to store something. No page is ever freed.
+pub fn Pager.allocate(edit self) -> PageId {
+  @page_count += 1
+  @page_count - 1
+}
+
+pub fn Pager.commit(take self) {
+  if @changed.is_empty() { return }
+
+  @store(header_page, Header { page_count: @page_count })
+  for page, image in @changed { @file.write_at(page * page_size, image) }
+  @file.sync()
+}
+
+fn read_image(file: io.File, page: PageId) -> List<u8> {
+  file.read_exact(page * page_size, page_size)
+    else fail Damaged { page, problem: "the file ends too soon" }
+}
+
+// The page's number is included, so that a page that lands in the wrong place is noticed.
+fn checksum(page: PageId, contents: [u8]) -> u32 {
+  crc.crc32c(crc.crc32c(0, u64(page).le_bytes()), contents)
+}
+
+fn encode<T: Bytes<Anywhere>>(page: PageId, value: T) -> List<u8> {
+  var image = List<u8>()
+  image.reserve(page_size)
+  bytes.encode_to(value, edit image)
+  if image.size > max_value_size {
+    panic("every kind of node is split before it outgrows a page")
+  }
+
+  image.grow_to(max_value_size, 0)
+  image.put_le32(checksum(page, image))
+  image
+}
+
+fn decode<T: Bytes<Anywhere> + Owned>(page: PageId, image: [u8]) -> T {
+  contents = image[..max_value_size]
+  if image.le32(max_value_size) != checksum(page, contents) {
+    fail Damaged { page, problem: "its checksum is wrong" }
+  }
+
+  var at = 0
+  bytes.try_decode_at<T>(contents, edit at)
+    else fail Damaged { page, problem: "it's not the kind of page that was expected" }
+}
