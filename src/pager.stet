@@ -1,5 +1,9 @@
 // A file of checksummed pages, each of which holds one value. Changes stay in memory until they're
 // committed.
+//
+// A commit first saves a journal of the pages that it will overwrite, and takes effect when it
+// removes that journal again. If one is left behind, the next writer puts those pages back. Until
+// then readers use them in place of the file's, so a reader never has to write.
 import bytes { Anywhere, Bytes }
 import crc
 import io
@@ -19,20 +23,29 @@ pub const root_page = 1
 // The count is saved so that a file that has lost its end is noticed.
 data Header is Bytes { page_count: Size }
 
+// What the file held before a commit began.
+data Journal is Bytes { page_count: Size, originals: Map<PageId, List<u8>> }
+
+pub data DamagedJournal {}
 pub data Damaged { page: PageId, problem: Text }
 
 pub type Access = reading | writing
 
 pub type Pager {
+  folder: Path,
   file: io.File,
   lock: io.Lock,
   pub readonly page_count: Size = 0,
   changed: Map<PageId, List<u8>> = Map(),  // These pages take the place of the file's.
 }
 
-// Fails with :exists if the folder already has pages.
+// Fails with :exists if the folder already has pages or a journal.
 pub fn create<T: Bytes<Anywhere>>(folder: Path, root: T) {
   io.make_folders(folder)
+
+  // Another file's journal would be rolled back into this one.
+  if io.exists("{folder}/journal") { fail io.error("{folder}/journal", :exists) }
+
   header = Header { page_count: root_page + 1 }
   io.save_new("{folder}/pages", encode(header_page, header) + encode(root_page, root))
 }
@@ -45,7 +58,17 @@ pub fn open(folder: Path, access: Access) -> Pager {
     :writing => io.open_to_write("{folder}/pages", create: false)
   }
 
-  var pager = Pager { file, lock }
+  // A killed writer may have saved or removed its journal without making that durable. A power cut
+  // mustn't reverse it once this writer has relied on it.
+  if access is :writing { io.sync(folder) }
+
+  var pager = Pager { folder, file, lock }
+  match (read_journal(folder), access) {
+    (some(journal), :reading) => pager.changed = journal.originals
+    (some(journal), :writing) => pager.roll_back(journal)
+    (none, _) => {}
+  }
+
   pager.page_count = pager.load<Header>(header_page).page_count
   if pager.file.size() / page_size < pager.page_count {
     fail Damaged { page: pager.page_count - 1, problem: "the file ends too soon" }
@@ -72,11 +95,53 @@ pub fn Pager.allocate(edit self) -> PageId {
 }
 
 pub fn Pager.commit(take self) {
+  // No page is written until the journal is saved, and it's only removed after a successful sync.
+  claim before io.File.write_at(_, _, _) { io.save returned _ }
+  claim before io.remove(_, _) { last io.File.sync returned _ }
+
   if @changed.is_empty() { return }
 
+  var journal = Journal { page_count: @load<Header>(header_page).page_count, originals: Map() }
   @store(header_page, Header { page_count: @page_count })
-  for page, image in @changed { @file.write_at(page * page_size, image) }
-  @file.sync()
+  for page, _ in @changed {
+    if page < journal.page_count { journal.originals[page] = read_image(@file, page) }
+  }
+
+  save_journal(@folder, journal)
+  write_images(@file, @changed) catch failure {
+    // This gives a full disk its space back. If it fails too, the journal stays for the next
+    // writer.
+    @roll_back(journal) catch _ {}
+    fail failure
+  }
+
+  io.remove("{@folder}/journal")
+}
+
+fn Pager.roll_back(self, journal: Journal) {
+  @file.resize(journal.page_count * page_size)
+  write_images(@file, journal.originals)
+  io.remove("{@folder}/journal")
+}
+
+fn save_journal(folder: Path, journal: Journal) {
+  contents = bytes.encode(journal)
+  io.save("{folder}/journal", concat([crc.crc32c(0, contents).le_bytes(), contents]))
+}
+
+// A journal appears whole or not at all, so one that's unreadable wasn't just cut short by a kill.
+fn read_journal(folder: Path) -> Journal? {
+  saved = io.read("{folder}/journal") catch io.Error { reason: :missing, .. } { return none }
+  expected = saved.le32(0) else fail DamagedJournal {}
+  if crc.crc32c(0, saved[4..]) != expected { fail DamagedJournal {} }
+
+  journal = bytes.try_decode<Journal>(saved[4..]) else fail DamagedJournal {}
+  journal
+}
+
+fn write_images(file: io.File, images: Map<PageId, List<u8>>) {
+  for page, image in images { file.write_at(page * page_size, image) }
+  file.sync()
 }
 
 fn read_image(file: io.File, page: PageId) -> List<u8> {

@@ -64,3 +64,56 @@ test "a page isn't read as another kind" {
   create_old_notes()
   expect open("store", :reading).load<Header>(root_page) fails Damaged { page: 1, .. }
 }
+
+const before: List<Text> = ["old", "old"]
+const after: List<Text> = ["new", "old", "new"]
+
+test "a commit is all or nothing, wherever the power fails in it and in its recovery" {
+  create_old_notes()
+  Disk.garbles_torn_writes = true
+  Disk.power_loss_after = each(0..16)
+  var is_acknowledged = true
+  write_notes("new") catch _ { is_acknowledged = false }
+  losses = each(0..6)
+  Disk.restart(losses)
+
+  survivor = read_notes()
+  expect survivor == after or (survivor == before and not is_acknowledged)
+
+  Disk.power_loss_after = each(0..10)
+  _ = open("store", :writing) catch _ {}
+  Disk.restart(losses + 1)
+  expect read_notes() == survivor
+
+  _ = open("store", :writing)
+  expect read_notes() == survivor and not io.exists("store/journal")
+}
+
+test "a commit whose write fails puts the file back at once" {
+  create_old_notes()
+  original = io.read("store/pages")
+  var pager = open("store", :writing)
+  pager.store(root_page, Note { text: "new" })
+  for _ in 0..20 {
+    added = pager.allocate()
+    pager.store(added, Note { text: "new" })
+  }
+
+  Fs.free_bytes = 10 * page_size
+  expect pager.commit() fails io.Error { reason: :full, .. }
+  expect io.read("store/pages") == original and not io.exists("store/journal")
+}
+
+test "a damaged journal is neither used nor ignored" {
+  create_old_notes()
+  save_journal("store", Journal { page_count: 3, originals: Map() })
+  saved = io.read("store/journal")
+  io.save("store/journal", saved[..each(0..saved.size)])
+  expect open("store", each(Access.all)) fails DamagedJournal {}
+}
+
+test "new pages don't adopt a journal that's lying around" {
+  io.make_folders("store")
+  save_journal("store", Journal { page_count: 3, originals: Map() })
+  expect create("store", Note { text: "" }) fails io.Error { reason: :exists, .. }
+}
