@@ -1,4 +1,6 @@
 // Short ways to write the values that tests need.
+import bytes { Bytes }
+import ./pager { Pager }
 import ./position { Latitude, Longitude, Position, Segment }
 
 pub fn minute(count: Int) -> Moment { Moment.epoch() + 1m * count }
@@ -8,3 +10,10 @@ pub fn at(minutes: Int, lat: Latitude, lon: Longitude) -> Position {
 }
 
 pub fn flight(start: Position, end: Position) -> Segment { Segment(start, end, 24h) }
+
+data Blank is Bytes {}
+
+pub fn blank_pages() -> Pager {
+  pager.create("store", Blank {})
+  pager.open("store", :writing)
+}
