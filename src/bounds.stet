@@ -23,10 +23,7 @@ pub fn Bounds.around(segment: Segment) -> Bounds {
 }
 
 pub fn Bounds.union(self, other: Bounds) -> Bounds {
-  // A search that would reach either box also reaches their union.
-  claim every wanted: Bounds {
-    if @overlaps(wanted) or other.overlaps(wanted) { result.overlaps(wanted) }
-  }
+  claim result.contains(self) and result.contains(other)
 
   Bounds {
     since: min(@since, other.since),
@@ -43,4 +40,16 @@ pub fn Bounds.overlaps(self, other: Bounds) -> Bool {
   in_latitude = @south <= other.north and other.south <= @north
   in_longitude = @west <= other.east and other.west <= @east
   in_time and in_latitude and in_longitude
+}
+
+pub spec fn Bounds.contains(self, other: Bounds) -> Bool {
+  in_time = @since <= other.since and other.until <= @until
+  in_latitude = @south <= other.south and other.north <= @north
+  in_longitude = @west <= other.west and other.east <= @east
+  in_time and in_latitude and in_longitude
+}
+
+// A search that would reach a box also reaches every box around it.
+pub proof fn outer_bounds_hide_nothing(outer: Bounds, inner: Bounds, wanted: Bounds) {
+  claim if outer.contains(inner) and inner.overlaps(wanted) { outer.overlaps(wanted) }
 }
