@@ -29,6 +29,10 @@ pub fn is_in_time_order(positions: [Position]) -> Bool {
   every i in 1..positions.size { positions[i - 1].time < positions[i].time }
 }
 
+pub fn Leaf.can_precede(self, other: Leaf) -> Bool {
+  @bird == other.bird and @positions[@positions.size - 1].time < other.positions[0].time
+}
+
 // Returns the segment that starts at `index`. `following` is the next leaf's first position.
 pub fn Leaf.segment(self, index: Size, following: Position?, max_silence: Duration) -> Segment {
   Segment(@positions[index], @positions.get(index + 1) else following, max_silence)

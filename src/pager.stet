@@ -94,12 +94,12 @@ pub fn Pager.allocate(edit self) -> PageId {
   @page_count - 1
 }
 
+pub fn Pager.has_changes(self) -> Bool { not @changed.is_empty() }
+
 pub fn Pager.commit(take self) {
   // No page is written until the journal is saved, and it's only removed after a successful sync.
   claim before io.File.write_at(_, _, _) { io.save returned _ }
   claim before io.remove(_, _) { last io.File.sync returned _ }
-
-  if @changed.is_empty() { return }
 
   var journal = Journal { page_count: @load<Header>(header_page).page_count, originals: Map() }
   @store(header_page, Header { page_count: @page_count })

@@ -1,5 +1,6 @@
 // Short ways to write the values that tests need.
 import bytes { Bytes }
+import ./flight_store { Settings, Store }
 import ./pager { Pager }
 import ./position { Latitude, Longitude, Position, Segment }
 
@@ -16,4 +17,10 @@ data Blank is Bytes {}
 pub fn blank_pages() -> Pager {
   pager.create("store", Blank {})
   pager.open("store", :writing)
+}
+
+// Its leaves and nodes are tiny, so that a few positions make long chains and deep trees.
+pub fn small_store(max_silence: Duration) -> Store {
+  flight_store.create("store", Settings { max_silence, leaf_capacity: 3, fanout: 3 })
+  flight_store.open("store", :writing)
 }

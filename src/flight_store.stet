@@ -1,0 +1,169 @@
+// The storage engine: a chain of leaves for each bird, and the two trees that lead into the chains.
+import bytes { Bytes }
+import ./directory { Directory }
+import ./leaf { Filling, Leaf }
+import ./pager { Damaged, PageId, Pager }
+import ./position { Position }
+import ./region
+import ./roster { BirdId, BirdName, Roster }
+import ./spatial { SpatialTree }
+
+// These are fixed when a store is made. The saved bounds depend on `max_silence`.
+pub data Settings {
+  max_silence: Duration,
+  leaf_capacity: leaf.Capacity,
+  fanout: spatial.Fanout,  // Tests make this small, to get deep trees from a few positions.
+}
+
+data Root is Bytes {
+  settings: Settings,
+  last_roster_page: PageId?,
+  directory: Directory,
+  spatial: SpatialTree,
+}
+
+pub type Store {
+  pub readonly pages: Pager,
+  pub readonly settings: Settings,
+  pub readonly roster: Roster,
+  pub readonly directory: Directory,
+  pub readonly spatial: SpatialTree,
+}
+
+pub fn create(folder: Path, settings: Settings) {
+  pager.create(folder, Root {
+    settings,
+    last_roster_page: none,
+    directory: Directory(settings.fanout),
+    spatial: SpatialTree(settings.fanout),
+  })
+}
+
+pub fn open(folder: Path, access: pager.Access) -> Store {
+  pages = pager.open(folder, access)
+  Root { settings, last_roster_page, directory, spatial } = pages.load<Root>(pager.root_page)
+  names = roster.load(pages, last_roster_page)
+  Store { pages, settings, roster: names, directory, spatial }
+}
+
+// Saves everything that was added since the store was opened, or none of it.
+pub fn Store.commit(take self) {
+  if not @pages.has_changes() { return }
+
+  root = Root {
+    settings: @settings,
+    last_roster_page: @roster.pages.last(),
+    directory: @directory,
+    spatial: @spatial,
+  }
+
+  var pages = take @pages
+  pages.store(pager.root_page, root)
+  pages.commit()
+}
+
+// Adds positions, which may be in any order, and returns how many were new. If it fails, some may
+// have been added, so drop the store without committing.
+pub fn Store.add(edit self, name: BirdName, take positions: List<Position>) -> Size {
+  if positions.is_empty() { return 0 }
+
+  bird = @roster.enroll(edit @pages, name)
+  positions.sort_by_int(position => position.time.micros())
+  if @directory.find(@pages, bird, head_time) is none { return @start_chain(bird, positions) }
+
+  var added = 0, done = 0
+  while done < positions.size {
+    (page, target) = @leaf_for(bird, positions[done].time)
+    following = @position_after(target)
+    count = positions[done..].partition_point(
+      position => following is not some(limit) or position.time < limit.time
+    )
+    merged = leaf.merge(target.positions, positions[done..done + count])
+    done += count
+    if merged.size == target.positions.size { continue }
+
+    added += merged.size - target.positions.size
+    @save_leaf(page, Leaf { ..target, positions: merged }, following)
+  }
+
+  added
+}
+
+// The directory has a chain's first leaf under this time, and every other under that of its first
+// position. So only a first leaf can gain a position at its front, and no key ever changes.
+pub const head_time = region.earliest
+
+fn Store.start_chain(edit self, bird: BirdId, sorted: [Position]) -> Size {
+  positions = leaf.merge([], sorted)
+  added = positions.size
+  page = @pages.allocate()
+  @directory.insert(edit @pages, directory.Entry { bird, since: head_time, page })
+  @save_leaf(page, Leaf { bird, positions }, none)
+  added
+}
+
+// Stores a leaf that has gained positions. What doesn't fit goes into new leaves, linked in after
+// it.
+fn Store.save_leaf(edit self, page: PageId, grown: Leaf, following: Position?) {
+  filling = if grown.next is none { Filling.packed } else { Filling.even }
+  bundles = leaf.split(grown.positions, @settings.leaf_capacity, filling)
+  var homes: List<PageId> = [page]
+  for bundle in bundles[1..] {
+    home = @pages.allocate()
+    homes.push(home)
+    @directory.insert(edit @pages, directory.Entry {
+      bird: grown.bird,
+      since: bundle[0].time,
+      page: home,
+    })
+  }
+
+  for index, positions in bundles {
+    part = Leaf {
+      bird: grown.bird,
+      positions,
+      previous: homes.get(index - 1) else grown.previous,
+      next: homes.get(index + 1) else grown.next,
+      parent: if index == 0 { grown.parent } else { none },
+    }
+
+    bounds = part.bounds(bundles.get(index + 1)?.first() else following, @settings.max_silence)
+    @spatial.put(edit @pages, homes[index], part, bounds)
+  }
+
+  // The next leaf is read only now, since the spatial tree may just have given it a new parent.
+  if homes.size > 1 and grown.next is some(next) {
+    relinked = Leaf { ..@pages.load<Leaf>(next), previous: homes.last() }
+    @pages.store(next, relinked)
+  }
+}
+
+// Returns the leaf where the bird's position at this time is or would be, and its page.
+pub fn Store.leaf_for(self, bird: BirdId, time: Moment) -> (PageId, Leaf) {
+  page = @directory.find(@pages, bird, max(time, head_time))
+    else fail Damaged { page: pager.root_page, problem: "a bird has no chain" }
+  found = @pages.load<Leaf>(page)
+  if found.bird != bird { fail Damaged { page, problem: "it belongs to another bird" } }
+  (page, found)
+}
+
+// Time has to advance along each link, so that a damaged chain can't be followed in a circle.
+pub fn Store.leaf_after(self, current: Leaf) -> Leaf? {
+  page = try current.next
+  next = @pages.load<Leaf>(page)
+  if not current.can_precede(next) { fail Damaged { page, problem: out_of_order } }
+  next
+}
+
+pub fn Store.leaf_before(self, current: Leaf) -> Leaf? {
+  page = try current.previous
+  previous = @pages.load<Leaf>(page)
+  if not previous.can_precede(current) { fail Damaged { page, problem: out_of_order } }
+  previous
+}
+
+const out_of_order = "it's out of order in its chain"
+
+pub fn Store.position_after(self, current: Leaf) -> Position? {
+  (try @leaf_after(current)).positions[0]
+}

@@ -1,0 +1,91 @@
+import system { FakeDisk }
+import ./position { Degrees }
+import ./region { Period }
+import ./samples { at, minute, small_store }
+import ./walk
+
+with Fs, Disk, FileInfo, FileControl = FakeDisk.new()
+
+fn Store.track(self, name: Str, period: Period = Period {}) -> List<(Int, Position)> {
+  var rows = List<(Int, Position)>()
+  bird = @roster.find(name) else return rows
+  walk.track(self, bird, period, (journey, position) => rows.push((journey, position)))
+  rows
+}
+
+fn Store.leaf_sizes(self) -> List<Size> {
+  @directory.contents(@pages).entries.map(entry => @pages.load<Leaf>(entry.page).positions.size)
+}
+
+type Bird = tern | stork | crane
+
+fn place_of(bird: Bird, minutes: Int) -> Position {
+  at(minutes, Degrees(Int(bird)), Degrees(minutes % 7))
+}
+
+fn tern_at(minutes: [Int]) -> List<Position> { minutes.map(time => place_of(:tern, time)) }
+
+test "each chain holds its positions once and in order, however they arrive" (
+  batches: List<(Bird, List<u8>, Bool)>,
+) {
+  var store = small_store(10m), sent = Set<(Bird, u8)>()
+  for (bird, times, reopens) in batches {
+    known = sent.size
+    for time in times { sent.add((bird, time)) }
+    expect store.add(bird.name, times.map(time => place_of(bird, time))) == sent.size - known
+
+    if reopens {
+      store.commit()
+      store = open("store", :writing)
+    }
+  }
+
+  for bird in Bird.all {
+    times = sent.keys().filter(key => key.0 == bird).map(key => key.1).sorted()
+    expect store.track(bird.name).map(row => row.1) == times.map(time => place_of(bird, time))
+  }
+}
+
+test "positions that come in order fill their leaves, and a late one splits its leaf" {
+  var store = small_store(10m)
+  for time in 0..70 by 10 { _ = store.add("tern", tern_at([time])) }
+  expect store.leaf_sizes() == [3, 3, 1]
+
+  _ = store.add("tern", tern_at([35]))
+  expect store.leaf_sizes() == [3, 2, 2, 1]
+}
+
+test "a late position in a silence can join two journeys" {
+  var store = small_store(10m)
+  _ = store.add("tern", tern_at([0, 10, 20, 40, 51]))
+  expect store.track("tern").map(row => row.0) == [1, 1, 1, 2, 3]
+
+  _ = store.add("tern", tern_at([30]))
+  expect store.track("tern").map(row => row.0) == [1, 1, 1, 1, 1, 2]
+}
+
+test "a track has just the positions in its period" {
+  var store = small_store(10m)
+  times = [2, 4, 6, 8, 10]
+  _ = store.add("tern", tern_at(times))
+  since = each(0..12)
+  until = each(since..12)
+  expect store.track("tern", Period { since: minute(since), until: minute(until) })
+      .map(row => row.1)
+    == tern_at(times.filter(time => since <= time <= until))
+}
+
+test "positions that are already stored change no page" {
+  var store = small_store(10m)
+  _ = store.add("tern", tern_at([1, 2, 3, 4]))
+  store.commit()
+
+  store = open("store", :writing)
+  expect store.add("tern", tern_at([4, 1])) == 0 and not store.pages.has_changes()
+}
+
+test "a conflict is noticed wherever it is in a leaf" {
+  var store = small_store(10m)
+  _ = store.add("tern", tern_at([0, 1, 2, 3, 4, 5, 6]))
+  expect store.add("tern", [at(each(0..7), 50, 50)]) fails leaf.Conflict { .. }
+}
