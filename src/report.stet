@@ -1,0 +1,53 @@
+// Answers each kind of query as CSV on standard output.
+import csv
+import io
+import time
+import ./flight_store { Store }
+import ./position { Position }
+import ./region { Period }
+import ./walk { Cursor }
+
+pub data UnknownBird { name: Text }
+
+pub fn birds(store: Store) {
+  print_table(["bird", "first", "last"], add_row => {
+    for name in store.roster.names.sorted() {
+      bird = store.roster.find(name) else panic("each of the roster's names has an id")
+      first = Cursor(store, bird, region.earliest).position()
+      last = Cursor(store, bird, region.latest).position()
+      add_row([name, time_cell(first.time), time_cell(last.time)])
+    }
+  })
+}
+
+pub fn track(store: Store, name: Str, period: Period) {
+  bird = store.roster.find(name) else fail UnknownBird { name }
+  print_table(["bird", "journey", "time", "lat", "lon"], add_row => {
+    walk.track(store, bird, period, (journey, position) => {
+      (time, lat, lon) = position_cells(position)
+      add_row([name, "{journey}", time, lat, lon])
+    })
+  })
+}
+
+fn print_table<E>(header: [Text], fill: fn(fn([Text]) fails io.Error) fails E | io.Error) {
+  var writer = csv.Writer.for_programs(',', line_ending: :lf)
+  io.with_stdout(print => {
+    writer.write_row(header)
+    print(writer.take_text())
+    fill(cells => {
+      writer.write_row(cells)
+      print(writer.take_text())
+    })
+  })
+}
+
+fn time_cell(moment: Moment) -> Text { time.Timestamp.of(moment).text() }
+
+fn position_cells(position: Position) -> (Text, Text, Text) {
+  (
+    time_cell(position.time),
+    position.lat.text().without_trailing_zeros(),
+    position.lon.text().without_trailing_zeros(),
+  )
+}
