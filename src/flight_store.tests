@@ -1,4 +1,5 @@
 import system { FakeDisk }
+import ./audit
 import ./position { Degrees }
 import ./region { Period }
 import ./samples { at, minute, small_store }
@@ -40,6 +41,7 @@ test "each chain holds its positions once and in order, however they arrive" (
     }
   }
 
+  expect audit.check(store).positions == sent.size
   for bird in Bird.all {
     times = sent.keys().filter(key => key.0 == bird).map(key => key.1).sorted()
     expect store.track(bird.name).map(row => row.1) == times.map(time => place_of(bird, time))

@@ -3,6 +3,7 @@ import cli
 import io
 import system
 import time
+import ./audit
 import ./batch
 import ./flight_store { Settings }
 import ./leaf
@@ -17,6 +18,7 @@ type Command =
   | add(store: cli.File, file: cli.File?)      // add CSV with the columns bird, time, lat and lon
   | birds(store: cli.File)                     // list the birds
   | track(store: cli.File, bird: Text, Track)  // print one bird's positions
+  | check(store: cli.File)                     // read every page, and report any damage
 
 Command is cli.Cli
 
@@ -58,6 +60,17 @@ fn add(folder: Path, file: Path?) {
   )
 }
 
+fn check(store: flight_store.Store) {
+  summary = audit.check(store)
+  counts = [
+    summary.birds.with_noun("bird", "birds"),
+    summary.positions.with_noun("position", "positions"),
+    summary.leaves.with_noun("leaf", "leaves"),
+    summary.pages.with_noun("page", "pages"),
+  ]
+  Console.print("ok: {counts.join(", ")}, max silence {store.settings.max_silence}")
+}
+
 fn run(command: Command) {
   match command {
     :init(store, options) => flight_store.create(store.path(), Settings {
@@ -69,6 +82,7 @@ fn run(command: Command) {
     :birds(store) => report.birds(open_to_read(store))
     :track(store, bird, options) =>
       report.track(open_to_read(store), bird, period(options.since, options.until))
+    :check(store) => check(open_to_read(store))
   }
 }
 

@@ -1,5 +1,5 @@
 // These tests run the real main on a simulated machine.
-import server/scenarios { CommandResult, run_command }
+import server/scenarios { CommandResult, read_file_bytes, run_command, write_file }
 
 // The stork flies north-east, and is then silent for a day. The crane rests at 5, 5.
 const spring = """
@@ -124,5 +124,18 @@ test "mistaken commands are refused" with scenarios {
     expect run_command(
       "track db stork --since 2027-01-01T00:00:00Z --until 2026-01-01T00:00:00Z"
     ).exit_code == 2
+  })
+}
+
+test "check reports damage to any page" with scenarios {
+  with_store(() => {
+    expect output("check db") == "ok: 2 birds, 7 positions, 4 leaves, 9 pages, max silence 21600s\n"
+    intact = read_file_bytes("db/pages") else panic("the store was just made")
+    for page in 0..9 {
+      var damaged = copy intact
+      damaged[page * pager.page_size + 9] ^= 4
+      write_file("db/pages", damaged)
+      expect run_command("check db") == failure(4, "page {page} is damaged: its checksum is wrong")
+    }
   })
 }

@@ -1,0 +1,77 @@
+// Reads a whole store, and checks that its chains and its two trees agree with each other.
+import ./directory
+import ./flight_store { Store }
+import ./pager { Damaged, PageId }
+import ./roster { BirdId }
+import ./spatial { Filing }
+
+pub data Summary { birds: Size, positions: Size, leaves: Size, pages: Size }
+
+// What the trees ought to hold, going by the chains.
+data Expected {
+  entries: List<directory.Entry> = [],
+  filings: Map<PageId, Filing> = Map(),
+  positions: Size = 0,
+}
+
+// Fails with the first damage that it finds.
+pub fn check(store: Store) -> Summary {
+  var expected = Expected {}
+  for bird in 0..store.roster.names.size { follow_chain(store, bird, edit expected) }
+
+  listed = store.directory.contents(store.pages)
+  if listed.entries != expected.entries {
+    fail Damaged { page: pager.root_page, problem: "its directory doesn't match the chains" }
+  }
+
+  filed = store.spatial.contents(store.pages)
+  for (page, filing) in filed.leaves {
+    if expected.filings.swap_remove(page) != filing {
+      fail Damaged { page, problem: "the spatial tree has it filed wrongly" }
+    }
+  }
+
+  if expected.filings.keys().first() is some(page) {
+    fail Damaged { page, problem: "it's missing from the spatial tree" }
+  }
+
+  leaves = expected.entries.size
+  used = pager.root_page
+    + 1
+    + store.roster.pages.size
+    + listed.node_pages.size
+    + filed.node_pages.size
+    + leaves
+  if used != store.pages.page_count {
+    fail Damaged { page: pager.root_page, problem: "it doesn't lead to every page" }
+  }
+
+  Summary { birds: store.roster.names.size, positions: expected.positions, leaves, pages: used }
+}
+
+// Reading a leaf checks the order of its positions, and `leaf_after` checks the order of the
+// leaves.
+fn follow_chain(store: Store, bird: BirdId, edit expected: Expected) {
+  var (page, leaf) = store.leaf_for(bird, flight_store.head_time)
+  var previous: PageId? = none
+  loop {
+    if leaf.previous != previous {
+      fail Damaged { page, problem: "it links back to the wrong leaf" }
+    }
+
+    since = if previous is none { flight_store.head_time } else { leaf.positions[0].time }
+    if store.directory.find(store.pages, bird, since) != page {
+      fail Damaged { page, problem: "the directory doesn't lead to it" }
+    }
+
+    next = store.leaf_after(leaf)
+    bounds = leaf.bounds(next?.positions.first(), store.settings.max_silence)
+    expected.entries.push(directory.Entry { bird, since, page })
+    expected.filings[page] = Filing { bounds, parent: leaf.parent }
+    expected.positions += leaf.positions.size
+
+    previous = page
+    page = leaf.next else return
+    leaf = next else panic("a leaf that links onward has a leaf after it")
+  }
+}

@@ -1,0 +1,50 @@
+import system { FakeDisk }
+import ./samples { at, minute, small_store }
+
+with Fs, Disk, FileInfo, FileControl = FakeDisk.new()
+
+// Each is a change to a chain's middle leaf that leaves its checksum valid.
+table Fault           | problem: Str {
+  moved_position      | "the spatial tree has it filed wrongly"
+  lost_parent         | "the spatial tree has it filed wrongly"
+  repeated_position   | "it's out of order in its chain"
+  other_bird          | "it's out of order in its chain"
+  circle              | "it's out of order in its chain"
+  lost_back_link      | "it links back to the wrong leaf"
+  early_position      | "the directory doesn't lead to it"
+  lost_first_position | "its directory doesn't match the chains"
+  cut_chain           | "its directory doesn't match the chains"
+  stray_page          | "it doesn't lead to every page"
+}
+
+test "each kind of inconsistency is noticed" {
+  var store = small_store(1h)
+  _ = store.add("tern", List.filled_by(9, time => at(time, 0, 0)))
+  summary = check(store)
+  expect (summary.birds, summary.positions, summary.leaves) == (1, 9, 3)
+
+  var (page, leaf) = store.leaf_for(0, minute(4))
+  store.commit()
+
+  var pages = pager.open("store", :writing)
+  fault = each(Fault.all)
+  match fault {
+    :moved_position => leaf.positions[1].lat = 1
+    :lost_parent => leaf.parent = none
+    :repeated_position => leaf.positions.insert(0, at(2, 0, 0))
+    :other_bird => leaf.bird = 1
+    :circle => leaf.next = leaf.previous
+    :lost_back_link => leaf.previous = none
+    :early_position => leaf.positions[0].time -= 1s
+    :lost_first_position => _ = leaf.positions.remove(0)
+    :cut_chain => leaf.next = none
+    :stray_page => page = pages.allocate()
+  }
+
+  pages.store(page, leaf)
+  pages.commit()
+
+  var problem = ""
+  _ = check(flight_store.open("store", :reading)) catch Damaged(damage) { problem = damage.problem }
+  expect problem == fault.problem
+}
