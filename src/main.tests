@@ -1,5 +1,7 @@
 // These tests run the real main on a simulated machine.
-import server/scenarios { CommandResult, read_file_bytes, run_command, write_file }
+import server/scenarios {
+  CommandResult, check_all_or_nothing, check_concurrent, read_file_bytes, run_command, write_file,
+}
 
 // The stork flies north-east, and is then silent for a day. The crane rests at 5, 5.
 const spring = """
@@ -16,13 +18,28 @@ const spring = """
 
 const late = "bird,time,lat,lon\nstork,2026-04-01T04:00:00Z,9,0.5\n"
 
+// This has a new bird, and positions before, inside and after a stored chain.
+const mixed = """
+  bird,time,lat,lon
+  tern,2026-04-01T00:00:00Z,70,20
+  stork,2026-03-31T23:00:00Z,-5,-5
+  stork,2026-04-01T08:00:00Z,12,10
+  stork,2026-04-02T10:00:00Z,-5,0
+
+  """
+
 // Runs a test's commands on a machine whose store `db` holds the spring's positions.
 fn with_store(scene: fn()) {
-  scenarios.run(main, autostart: false, files: [("spring.csv", spring), ("late.csv", late)], () => {
-    expect output("init db --leaf-size 2") == ""
-    expect output("add db spring.csv") == "added 7 positions, skipped 0 repeats\n"
-    scene()
-  })
+  scenarios.run(
+    main,
+    autostart: false,
+    files: [("spring.csv", spring), ("late.csv", late), ("mixed.csv", mixed)],
+    () => {
+      expect output("init db --leaf-size 2") == ""
+      expect output("add db spring.csv") == "added 7 positions, skipped 0 repeats\n"
+      scene()
+    },
+  )
 }
 
 fn output(command: Str, input: Str = "") -> Text {
@@ -138,4 +155,24 @@ test "check reports damage to any page" with scenarios {
       expect run_command("check db") == failure(4, "page {page} is damaged: its checksum is wrong")
     }
   })
+}
+
+const whole_state: List<Text> = ["check db", "birds db", "track db stork"]
+
+test "whatever fails, a batch that splits leaves is all there or not at all" with scenarios {
+  with_store(() => check_all_or_nothing("add db mixed.csv", reads: whole_state))
+}
+
+table Concurrent | arguments: Str {
+  add_late       | "add db late.csv"
+  add_mixed      | "add db mixed.csv"
+  check          | "check db"
+  init           | "init db"
+}
+
+test "two commands at once act as if one ran after the other" (
+  first: Concurrent,
+  second: Concurrent,
+) with scenarios {
+  with_store(() => check_concurrent(first.arguments, second.arguments, reads: whole_state))
 }

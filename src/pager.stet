@@ -42,6 +42,7 @@ pub type Pager {
 // Fails with :exists if the folder already has pages or a journal.
 pub fn create<T: Bytes<Anywhere>>(folder: Path, root: T) {
   io.make_folders(folder)
+  _lock = io.lock("{folder}/")
 
   // Another file's journal would be rolled back into this one.
   if io.exists("{folder}/journal") { fail io.error("{folder}/journal", :exists) }
