@@ -3,7 +3,7 @@ import csv
 import io
 import system
 import time
-import ./position { Degrees, Latitude, Longitude, Position }
+import ./position { Position, parse_latitude, parse_longitude }
 import ./roster { BirdName }
 
 pub data Batch { by_bird: Map<BirdName, List<Position>> = Map(), size: Size = 0 }
@@ -77,12 +77,4 @@ fn invalid(row: csv.LineReader, problem: Str) -> InvalidRow {
 
 fn missing_column(column: Str) -> InvalidRow {
   InvalidRow { line: 1, problem: "the header has no column named {column}" }
-}
-
-pub fn parse_latitude(text: Str) -> Latitude? { Latitude.of(try parse_degrees(text)) }
-pub fn parse_longitude(text: Str) -> Longitude? { Longitude.of(try parse_degrees(text)) }
-
-// Other programs often print more places than a position has, so those are rounded away.
-fn parse_degrees(text: Str) -> Degrees? {
-  Degrees.read(text) else Degrees.from_float(try text.to_float(), :half_even)
 }

@@ -98,6 +98,8 @@ fn Store.start_chain(edit self, bird: BirdId, sorted: [Position]) -> Size {
   added = positions.size
   page = @pages.allocate()
   @directory.insert(edit @pages, directory.Entry { bird, since: head_time, page })
+
+  // allow(slow-guard): checking the order costs less than the merge that made it.
   @save_leaf(page, Leaf { bird, positions }, none)
   added
 }

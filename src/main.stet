@@ -8,7 +8,7 @@ import ./batch
 import ./flight_store { Settings }
 import ./leaf
 import ./pager
-import ./region { Period }
+import ./region { Area, Period, Region }
 import ./report
 import ./spatial
 
@@ -18,6 +18,7 @@ type Command =
   | add(store: cli.File, file: cli.File?)      // add CSV with the columns bird, time, lat and lon
   | birds(store: cli.File)                     // list the birds
   | track(store: cli.File, bird: Text, Track)  // print one bird's positions
+  | crossings(store: cli.File, Search)         // list who crossed an area
   | check(store: cli.File)                     // read every page, and report any damage
 
 Command is cli.Cli
@@ -33,6 +34,14 @@ data Track {
   since: Moment?,  // leave out what's before this time
   until: Moment?,  // leave out what's after this time
 } where is_period(since, until), "--since is after --until"
+
+data Search {
+  area: Area,      // a box in degrees, which spans the antimeridian if EAST is less than WEST
+  since: Moment?,  // look only from this time
+  until: Moment?,  // look only up to this time
+} where is_period(since, until), "--since is after --until"
+
+Search is cli.Cli { area as "--area WEST,SOUTH,EAST,NORTH" }
 
 fn is_period(since: Moment?, until: Moment?) -> Bool {
   (since else region.earliest) <= (until else region.latest)
@@ -82,6 +91,10 @@ fn run(command: Command) {
     :birds(store) => report.birds(open_to_read(store))
     :track(store, bird, options) =>
       report.track(open_to_read(store), bird, period(options.since, options.until))
+    :crossings(store, options) => report.crossings(
+      open_to_read(store),
+      Region(options.area, period(options.since, options.until)),
+    )
     :check(store) => check(open_to_read(store))
   }
 }

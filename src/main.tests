@@ -157,7 +157,12 @@ test "check reports damage to any page" with scenarios {
   })
 }
 
-const whole_state: List<Text> = ["check db", "birds db", "track db stork"]
+const whole_state: List<Text> = [
+  "check db",
+  "birds db",
+  "track db stork",
+  "crossings db --area -180,-90,180,90",
+]
 
 test "whatever fails, a batch that splits leaves is all there or not at all" with scenarios {
   with_store(() => check_all_or_nothing("add db mixed.csv", reads: whole_state))
@@ -175,4 +180,24 @@ test "two commands at once act as if one ran after the other" (
   second: Concurrent,
 ) with scenarios {
   with_store(() => check_concurrent(first.arguments, second.arguments, reads: whole_state))
+}
+
+test "crossings are listed, with or without a position inside" with scenarios {
+  with_store(() => {
+    expect output("crossings db --area 4,4,6,6").lines() == [
+      "crossing,bird,entered,left,positions_inside",
+      "1,stork,2026-04-01T04:00:00Z,2026-04-01T05:00:00Z,0",
+      "2,crane,2026-04-01T08:00:00Z,2026-04-01T09:00:00Z,2",
+    ]
+    expect output("crossings db --area 4,4,6,6 --since 2026-04-01T08:30:00Z").lines()[1..]
+      == ["1,crane,2026-04-01T08:30:00Z,2026-04-01T09:00:00Z,1"]
+  })
+}
+
+test "an area that isn't a box on the globe is refused" with scenarios {
+  with_store(
+    () => for area in ["4,6,6,4", "4,4,6", "4,4,6,6,6", "4,4,181,6", "4,4,6,x"] {
+      expect run_command("crossings db --area {area}").exit_code == 2
+    }
+  )
 }

@@ -44,3 +44,11 @@ pub fn Segment.end_lon(self) -> Unwrapped {
   eastward = @end.lon - @start.lon
   if eastward > 180 { @end.lon - 360 } else if eastward < -180 { @end.lon + 360 } else { @end.lon }
 }
+
+pub fn parse_latitude(text: Str) -> Latitude? { Latitude.of(try parse_degrees(text)) }
+pub fn parse_longitude(text: Str) -> Longitude? { Longitude.of(try parse_degrees(text)) }
+
+// Other programs often print more places than a position has, so those are rounded away.
+fn parse_degrees(text: Str) -> Degrees? {
+  Degrees.read(text) else Degrees.from_float(try text.to_float(), :half_even)
+}

@@ -7,6 +7,21 @@ import ./position { Degrees, Latitude, Longitude, Segment, Unwrapped }
 pub data Area { west: Longitude, south: Latitude, east: Longitude, north: Latitude }
   where south <= north
 
+pub Area is Shown, FromText {
+  misfit = "must be WEST,SOUTH,EAST,NORTH in degrees, with SOUTH at most NORTH"
+
+  fn text(self) -> Text { "{@west},{@south},{@east},{@north}" }
+
+  fn read(text: Str) -> Area? {
+    edges = text.split(',').map(edge => edge.trim())
+    if edges.size != 4 { return none }
+
+    (west, east) = (try position.parse_longitude(edges[0]), try position.parse_longitude(edges[2]))
+    (south, north) = (try position.parse_latitude(edges[1]), try position.parse_latitude(edges[3]))
+    if south <= north { Area { west, south, east, north } } else { none }
+  }
+}
+
 // Says whether the area has this meridian, by either of its names.
 spec fn Area.spans(self, lon: Unwrapped) -> Bool {
   @has_longitude(lon) or @has_longitude(lon + 360) or @has_longitude(lon - 360)

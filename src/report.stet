@@ -2,9 +2,10 @@
 import csv
 import io
 import time
+import ./search
 import ./flight_store { Store }
 import ./position { Position }
-import ./region { Period }
+import ./region { Period, Region }
 import ./walk { Cursor }
 
 pub data UnknownBird { name: Text }
@@ -27,6 +28,21 @@ pub fn track(store: Store, name: Str, period: Period) {
       (time, lat, lon) = position_cells(position)
       add_row([name, "{journey}", time, lat, lon])
     })
+  })
+}
+
+pub fn crossings(store: Store, region: Region) {
+  found = search.find_crossings(store, region)
+  print_table(["crossing", "bird", "entered", "left", "positions_inside"], add_row => {
+    for index, crossing in found {
+      add_row([
+        "{index + 1}",
+        store.roster.names[crossing.bird],
+        time_cell(crossing.entered),
+        time_cell(crossing.left),
+        "{crossing.positions_inside}",
+      ])
+    }
   })
 }
 
