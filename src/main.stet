@@ -19,6 +19,7 @@ type Command =
   | birds(store: cli.File)                     // list the birds
   | track(store: cli.File, bird: Text, Track)  // print one bird's positions
   | crossings(store: cli.File, Search)         // list who crossed an area
+  | journeys(store: cli.File, Journeys)        // print the journey around each crossing
   | check(store: cli.File)                     // read every page, and report any damage
 
 Command is cli.Cli
@@ -42,6 +43,18 @@ data Search {
 } where is_period(since, until), "--since is after --until"
 
 Search is cli.Cli { area as "--area WEST,SOUTH,EAST,NORTH" }
+
+type Reach = Duration where it >= 0s, "can't be negative"
+
+data Journeys {
+  area: Area,      // a box in degrees, which spans the antimeridian if EAST is less than WEST
+  since: Moment?,  // look for crossings only from this time
+  until: Moment?,  // look for crossings only up to this time
+  before: Reach?,  // print only this much of the journey before each crossing
+  after: Reach?,   // print only this much of the journey after it
+} where is_period(since, until), "--since is after --until"
+
+Journeys is cli.Cli { area as "--area WEST,SOUTH,EAST,NORTH" }
 
 fn is_period(since: Moment?, until: Moment?) -> Bool {
   (since else region.earliest) <= (until else region.latest)
@@ -94,6 +107,12 @@ fn run(command: Command) {
     :crossings(store, options) => report.crossings(
       open_to_read(store),
       Region(options.area, period(options.since, options.until)),
+    )
+    :journeys(store, options) => report.journeys(
+      open_to_read(store),
+      Region(options.area, period(options.since, options.until)),
+      options.before,
+      options.after,
     )
     :check(store) => check(open_to_read(store))
   }

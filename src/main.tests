@@ -201,3 +201,21 @@ test "an area that isn't a box on the globe is refused" with scenarios {
     }
   )
 }
+
+test "each crossing comes with the journey before and after it" with scenarios {
+  with_store(() => {
+    rows = output("journeys db --area 4,4,6,6")
+    expect rows.lines() == [
+      "crossing,bird,phase,time,lat,lon",
+      "1,stork,before,2026-04-01T00:00:00Z,-4,-4",
+      "1,stork,before,2026-04-01T02:00:00Z,0,0",
+      "1,stork,after,2026-04-01T07:00:00Z,10,10",
+      "1,stork,after,2026-04-01T09:00:00Z,14,10",
+      "2,crane,inside,2026-04-01T08:00:00Z,5,5",
+      "2,crane,inside,2026-04-01T09:00:00Z,5,5",
+    ]
+    expect output("journeys db --area 4,4,6,6 --before 3h --after 4h").lines()[1..]
+      == rows.lines()[2..]
+    expect run_command("journeys db --area 4,4,6,6 --after -1h").exit_code == 2
+  })
+}

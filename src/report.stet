@@ -46,6 +46,23 @@ pub fn crossings(store: Store, region: Region) {
   })
 }
 
+// The crossings have the same numbers as in `crossings`.
+pub fn journeys(store: Store, region: Region, before: Duration?, after: Duration?) {
+  found = search.find_crossings(store, region)
+  print_table(["crossing", "bird", "phase", "time", "lat", "lon"], add_row => {
+    for index, crossing in found {
+      var period = Period {}
+      if before is some(limit) { period.since = crossing.entered - limit }
+      if after is some(limit) { period.until = crossing.left + limit }
+
+      walk.journey(store, crossing, period, (phase, position) => {
+        (time, lat, lon) = position_cells(position)
+        add_row(["{index + 1}", store.roster.names[crossing.bird], phase.name, time, lat, lon])
+      })
+    }
+  })
+}
+
 fn print_table<E>(header: [Text], fill: fn(fn([Text]) fails io.Error) fails E | io.Error) {
   var writer = csv.Writer.for_programs(',', line_ending: :lf)
   io.with_stdout(print => {

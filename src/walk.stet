@@ -4,6 +4,7 @@ import ./leaf { Leaf }
 import ./position { Position }
 import ./region { Period }
 import ./roster { BirdId }
+import ./search { Crossing }
 
 // A place in a chain.
 pub type Cursor { leaf: Leaf, index: Size } where index < leaf.positions.size
@@ -29,6 +30,17 @@ pub fn Cursor.step_forward(edit self, store: Store) -> Bool {
   true
 }
 
+fn Cursor.step_back(edit self, store: Store) -> Bool {
+  if @index > 0 {
+    @index -= 1
+  } else {
+    leaf = store.leaf_before(@leaf) else return false
+    self = Cursor { index: leaf.positions.size - 1, leaf }
+  }
+
+  true
+}
+
 // Passes on the bird's positions in the period, each with the number of its journey. The first is
 // 1, and the next begins after each silence that's too long.
 pub fn track<E>(store: Store, bird: BirdId, period: Period, visit: fn(Int, Position) fails E) {
@@ -46,4 +58,44 @@ pub fn track<E>(store: Store, bird: BirdId, period: Period, visit: fn(Int, Posit
     previous = current
     if not cursor.step_forward(store) { return }
   }
+}
+
+pub type Phase = before | inside | after
+
+// Passes on the journey that a crossing is part of, as far as `period` or a silence allows. The
+// ends of the crossing's own segments are always included.
+pub fn journey<E>(
+  store: Store,
+  crossing: Crossing,
+  period: Period,
+  visit: fn(Phase, Position) fails E,
+) {
+  var cursor = Cursor(store, crossing.bird, journey_start(store, crossing, period.since))
+  var inside_to_come = crossing.positions_inside
+  until = max(period.until, crossing.last_segment.end.time)
+  loop {
+    // `left` is rounded up, and so could equal the time of a position that's just outside.
+    current = cursor.position()
+    if current.time < crossing.entered {
+      visit(:before, current)
+    } else if inside_to_come > 0 {
+      inside_to_come -= 1
+      visit(:inside, current)
+    } else {
+      visit(:after, current)
+    }
+
+    if not cursor.step_forward(store) or cursor.position().time > until { return }
+    if not position.are_joined(current, cursor.position(), store.settings.max_silence) { return }
+  }
+}
+
+fn journey_start(store: Store, crossing: Crossing, since: Moment) -> Moment {
+  var first = crossing.first_segment.start, cursor = Cursor(store, crossing.bird, first.time)
+  while cursor.step_back(store) and cursor.position().time >= since {
+    if not position.are_joined(cursor.position(), first, store.settings.max_silence) { break }
+    first = cursor.position()
+  }
+
+  first.time
 }
