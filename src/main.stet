@@ -31,6 +31,8 @@ data Init {
   leaf_size: leaf.Capacity = leaf.max_capacity,  // the most positions in a leaf
 }
 
+Init is cli.Cli { max_silence as "--max-silence DURATION" }
+
 data Track {
   since: Moment?,  // leave out what's before this time
   until: Moment?,  // leave out what's after this time
@@ -54,7 +56,9 @@ data Journeys {
   after: Reach?,   // print only this much of the journey after it
 } where is_period(since, until), "--since is after --until"
 
-Journeys is cli.Cli { area as "--area WEST,SOUTH,EAST,NORTH" }
+Journeys is cli.Cli {
+  area as "--area WEST,SOUTH,EAST,NORTH", before as "--before DURATION", after as "--after DURATION"
+}
 
 fn is_period(since: Moment?, until: Moment?) -> Bool {
   (since else region.earliest) <= (until else region.latest)
