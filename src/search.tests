@@ -1,7 +1,9 @@
 import system { FakeDisk }
+import ./flight_store
 import ./position { Degrees, Position }
 import ./region { Area, Period }
 import ./samples { at, minute, small_store }
+import ./walk
 
 with Fs, Disk, FileInfo, FileControl = FakeDisk.new()
 
@@ -138,4 +140,41 @@ test "crossings match a model that watches each bird fly" (
   })
 
   expect found == expected.sorted_by(stay => stay.entered)
+}
+
+fn pages_read(work: fn()) -> Int {
+  earlier = Disk.read_at.calls.size
+  work()
+  Disk.read_at.calls.size - earlier
+}
+
+test "a search and a track read few pages, whichever order the batches came in" {
+  flight_store.create("store", flight_store.Settings {
+    max_silence: 1h,
+    leaf_capacity: 10,
+    fanout: 8,
+  })
+
+  var store = flight_store.open("store", :writing)
+
+  // Twenty birds fly north side by side. Each reports ten positions at a time.
+  stride = each(1, 7, 19)
+  for turn in 0..20 {
+    hours = List.filled_by(10, index => turn * stride % 20 * 10 + index)
+    for bird in 0..20 {
+      _ = store.add(
+        "bird {bird}",
+        hours.map(hour => at(hour * 60, Degrees(hour).div(4, :down), Degrees(bird * 5))),
+      )
+    }
+  }
+
+  store.commit()
+  store = flight_store.open("store", :reading)
+  expect store.pages.page_count > 500
+  expect 1 <= pages_read(() => expect marsh_crossings(store).size == 1) <= 25
+
+  var positions = 0
+  expect pages_read(() => walk.track(store, 3, Period {}, (_, _) => positions += 1)) <= 25
+  expect positions == 200
 }

@@ -1,0 +1,42 @@
+#!/usr/bin/env python3
+"""Runs a million positions through each command of the built program. Half of them come late."""
+import os
+import subprocess
+import time
+
+PROGRAM = os.environ["PROGRAM"]
+BIRDS = 200
+HOURS = 5000
+TIMES = [time.strftime("%Y-%m-%dT%H:%M:%SZ", time.gmtime(hour * 3600)) for hour in range(HOURS)]
+
+
+def run(*arguments, stdin=""):
+    result = subprocess.run([PROGRAM, *arguments], input=stdin, check=True, stdout=subprocess.PIPE, text=True)
+    return result.stdout.splitlines()
+
+
+def batch(hours):
+    """Each bird flies north along its own meridian, at a hundredth of a degree an hour."""
+    rows = (f"bird{bird:03},{TIMES[hour]},{hour / 100},{bird / 2}\n" for hour in hours for bird in range(BIRDS))
+    return "bird,time,lat,lon\n" + "".join(rows)
+
+
+run("init", "db")
+run("add", "db", stdin=batch(range(1, HOURS, 2)))
+run("add", "db", stdin=batch(range(0, HOURS, 2)))
+assert run("check", "db")[0].startswith("ok: 200 birds, 1,000,000 positions")
+assert run("birds", "db")[1:] == [f"bird{bird:03},{TIMES[0]},{TIMES[-1]}" for bird in range(BIRDS)]
+assert [row.split(",")[2] for row in run("track", "db", "bird007")[1:]] == TIMES
+
+# This strip lies between two positions of each bird.
+strip = "10,24.0025,11,24.0075"
+assert run("crossings", "db", "--area", strip)[1:] == [
+    f"{number},bird{19 + number:03},1970-04-11T00:15:00Z,1970-04-11T00:45:00Z,0" for number in (1, 2, 3)
+]
+
+phases = [row.split(",")[2] for row in run("journeys", "db", "--area", strip)[1:]]
+assert phases == (["before"] * 2401 + ["after"] * (HOURS - 2401)) * 3
+
+assert run("crossings", "db", "--area", "-180,-90,180,90")[1:] == [
+    f"{bird + 1},bird{bird:03},{TIMES[0]},{TIMES[-1]},{HOURS}" for bird in range(BIRDS)
+]
