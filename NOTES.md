@@ -23,3 +23,21 @@
 5. A damaged page is reported, and never used for an answer.
 
 ## Other rules
+- Coordinates are rounded to seven decimal places, and times are cut to a microsecond, before they're
+  compared with what's stored. A time needs its offset from UTC, and is printed in UTC.
+- A batch's columns are found by name, other columns are ignored, and spaces around a cell are dropped.
+- A bird's name is any printable text, and is compared byte for byte.
+- Between exactly opposite longitudes, a bird goes the way that doesn't cross the antimeridian.
+- A search takes longitudes 180 and -180 for one place, but `add` doesn't take one as a repeat of the
+  other.
+- A position with a long silence on both sides still counts as a crossing, of no duration.
+- Crossings are cut off at `--since` and `--until`, which are both included. Their times are rounded up
+  to a microsecond, and they're ordered by when they began and then by the bird's name.
+- The numbers of crossings and journeys count from 1 in each answer. They aren't lasting ids.
+- However short `--before` and `--after` are, a journey has both ends of each segment that crosses the
+  area. Its phase `inside` marks only the positions of that one crossing.
+- A batch is held in memory until it's committed, and each bird takes at least one page.
+- Queries run side by side and never write. `add` waits for them, and they wait for it.
+- `init` never replaces a store, and a store's settings can't be changed.
+- A query that meets a damaged page stops there, so the rows that it has printed may be incomplete.
+  Nothing repairs a damaged store.
