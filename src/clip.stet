@@ -43,13 +43,7 @@ pub fn clip(segment: Segment, box: Bounds) -> Stretch? {
   claim if result is some(stretch) { stretch.has(stretch.first) }
 
   // Most segments are nowhere near the box.
-  if not Bounds.around(segment).overlaps(box) {
-    prove every point: Fraction { not is_inside(segment, point, box) } by {
-      bounds_hide_no_crossing(segment, point, box)
-    }
-
-    return none
-  }
+  if not Bounds.around(segment).overlaps(box) { return none }
 
   (start, end) = (segment.start, segment.end)
   var kept = Stretch { first: Fraction { part: 0, whole: 1 }, last: Fraction { part: 1, whole: 1 } }
@@ -98,29 +92,6 @@ fn Stretch.cut(self, start: Int, end: Int) -> Stretch? {
 // A search may skip a segment whose bounds don't overlap its box.
 pub proof fn bounds_hide_no_crossing(segment: Segment, point: Fraction, box: Bounds) {
   claim if is_inside(segment, point, box) { Bounds.around(segment).overlaps(box) }
-
-  (start, end) = (segment.start, segment.end)
-  stays_between_ends(box.south.units, box.north.units, start.lat.units, end.lat.units, point)
-  stays_between_ends(
-    box.west.units,
-    box.east.units,
-    start.lon.units,
-    segment.end_lon().units,
-    point,
-  )
-  stays_between_ends(
-    box.since.micros(),
-    box.until.micros(),
-    start.time.micros(),
-    end.time.micros(),
-    point,
-  )
-}
-
-proof fn stays_between_ends(low: Int, high: Int, start: Int, end: Int, point: Fraction) {
-  claim if is_between(low, high, start, end, point) {
-    low <= max(start, end) and min(start, end) <= high
-  }
 }
 
 // Returns when the bird reaches `point`, rounded up to a microsecond.

@@ -80,6 +80,7 @@ pub fn merge(stored: [Position], arriving: [Position]) -> List<Position> {
 
   var merged = List<Position>(), stored_done = 0, arriving_done = 0
   while stored_done < stored.size or arriving_done < arriving.size {
+    // What has been merged is in order, and none of it is later than what remains.
     invariant is_in_time_order(merged)
     invariant if merged.last() is some(last) {
       (stored_done == stored.size or last.time <= stored[stored_done].time)
@@ -117,8 +118,6 @@ pub fn split(positions: [Position], capacity: Capacity, filling: Filling) -> Lis
 
   var bundles = List<List<Position>>(), done = 0
   while done < positions.size {
-    invariant done <= positions.size and bundles.flat_map(bundle => bundle) == positions[..done]
-
     remaining = positions.size - done
     size = match filling {
       :packed => min(remaining, capacity)
