@@ -20,7 +20,7 @@
 3. A search finds every crossing, even when no recorded position lies inside the area, and reports
    none that didn't happen.
 4. Positions separated by too long a silence are never joined.
-5. A damaged page is reported, and never used for an answer.
+5. A damaged page is reported, and never used for an answer. That includes one that's out of date.
 
 ## Other rules
 - Coordinates are rounded to seven decimal places, and times are cut to a microsecond, before they're
@@ -41,3 +41,8 @@
 - `init` never replaces a store, and a store's settings can't be changed.
 - A query that meets a damaged page stops there, so the rows that it has printed may be incomplete.
   Nothing repairs a damaged store.
+- A page is out of date if it isn't the version that the header's ledger lists. If the header goes back
+  along with every page that a command reads, as in a restored backup, the answer is that older store's.
+- A store from before the ledger still works, and each page joins the ledger when it's next written.
+  Until then, only `check` can be relied on to find it out of date, and only if another page disagrees
+  with it. Builds from before the ledger can't read a store that has one.

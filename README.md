@@ -48,7 +48,10 @@ batch or an unknown bird, 2 for a wrong command line, 3 for a file error and 4 f
 ## How it works
 
 A store is one file of checksummed 4 KiB pages, with an undo journal beside it during a commit
-(`pager`). Each leaf page bundles up to 212 consecutive positions of one bird, and links to its
+(`pager`). A ledger that starts in the header has each page's latest checksum, so that an out-of-date
+page is noticed (`ledger`). Each command reads the ledger, which takes one page in 640.
+
+Each leaf page bundles up to 212 consecutive positions of one bird, and links to its
 neighbors in time (`leaf`, `flight_store`). An R-tree indexes the leaves' bounds in space and time
 (`spatial`), and a B+ tree finds the leaf for a bird and a time (`directory`). A search clips each
 segment of the leaves that it reaches (`search`, `clip`), and a journey follows the links (`walk`).

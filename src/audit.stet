@@ -38,6 +38,7 @@ pub fn check(store: Store) -> Summary {
   leaves = expected.entries.size
   used = pager.root_page
     + 1
+    + store.pages.ledger.page_count()
     + store.roster.pages.size
     + listed.node_pages.size
     + filed.node_pages.size

@@ -1,5 +1,5 @@
 // A file of checksummed pages, each of which holds one value. Changes stay in memory until they're
-// committed.
+// committed. A page is only used if its checksum is also the one that the ledger has for it.
 //
 // A commit first saves a journal of the pages that it will overwrite, and takes effect when it
 // removes that journal again. If one is left behind, the next writer puts those pages back. Until
@@ -7,6 +7,7 @@
 import bytes { Anywhere, Bytes }
 import crc
 import io
+import ./ledger { Ledger, Link, Sheet }
 
 pub const page_size = 4096
 
@@ -21,7 +22,7 @@ const header_page = 0
 pub const root_page = 1
 
 // The count is saved so that a file that has lost its end is noticed.
-data Header is Bytes { page_count: Size }
+data Header is Bytes { page_count: Size, first_sheet: Sheet = Sheet {} }
 
 // What the file held before a commit began.
 data Journal is Bytes { page_count: Size, originals: Map<PageId, List<u8>> }
@@ -36,6 +37,7 @@ pub type Pager {
   file: io.File,
   lock: io.Lock,
   pub readonly page_count: Size = 0,
+  pub readonly ledger: Ledger = Ledger(),
   changed: Map<PageId, List<u8>> = Map(),  // These pages take the place of the file's.
 }
 
@@ -47,8 +49,10 @@ pub fn create<T: Bytes<Anywhere>>(folder: Path, root: T) {
   // Another file's journal would be rolled back into this one.
   if io.exists("{folder}/journal") { fail io.error("{folder}/journal", :exists) }
 
-  header = Header { page_count: root_page + 1 }
-  io.save_new("{folder}/pages", encode(header_page, header) + encode(root_page, root))
+  root_image = encode(root_page, root)
+  first_sheet = Sheet { checksums: [none, stored_checksum(root_image)] }
+  header = Header { page_count: root_page + 1, first_sheet }
+  io.save_new("{folder}/pages", encode(header_page, header) + root_image)
 }
 
 // Waits for its turn: there can be many readers or one writer.
@@ -70,23 +74,36 @@ pub fn open(folder: Path, access: Access) -> Pager {
     (none, _) => {}
   }
 
-  pager.page_count = pager.load<Header>(header_page).page_count
+  header = pager.load<Header>(header_page)
+  pager.page_count = header.page_count
   if pager.file.size() / page_size < pager.page_count {
     fail Damaged { page: pager.page_count - 1, problem: "the file ends too soon" }
   }
 
+  var saved = Ledger(header.first_sheet)
+  saved.load_sheets(link => pager.load_version<Sheet>(link.page, link.checksum))
+  pager.ledger = saved
   pager
 }
 
 pub fn Pager.load<T: Bytes<Anywhere> + Owned>(self, page: PageId) -> T {
-  if @changed.get(page) is some(image) { return decode<T>(page, image) }
-  decode<T>(page, read_image(@file, page))
+  // Each page is compared with the ledger as it's read.
+  claim before decode(_, _, expected) { expected == @ledger.checksum_of(page) }
+
+  @load_version<T>(page, @ledger.checksum_of(page))
+}
+
+fn Pager.load_version<T: Bytes<Anywhere> + Owned>(self, page: PageId, expected: u32?) -> T {
+  if @changed.get(page) is some(image) { return decode<T>(page, image, expected) }
+  decode<T>(page, read_image(@file, page), expected)
 }
 
 pub fn Pager.store<T: Bytes<Anywhere>>(edit self, page: PageId, value: T) {
   require page < @page_count
 
-  @changed[page] = encode(page, value)
+  image = encode(page, value)
+  @ledger.record(page, stored_checksum(image))
+  @changed[page] = image
 }
 
 // Returns a new page, in which the caller has to store something. No page is ever freed.
@@ -103,7 +120,7 @@ pub fn Pager.commit(take self) {
   claim before io.remove(_, _) { last io.File.sync returned _ }
 
   var journal = Journal { page_count: @load<Header>(header_page).page_count, originals: Map() }
-  @store(header_page, Header { page_count: @page_count })
+  @store_header()
   for page, _ in @changed {
     if page < journal.page_count { journal.originals[page] = read_image(@file, page) }
   }
@@ -117,6 +134,17 @@ pub fn Pager.commit(take self) {
   }
 
   io.remove("{@folder}/journal")
+}
+
+// Stores the header and the ledger's sheets, which the ledger doesn't list.
+fn Pager.store_header(edit self) {
+  first_sheet = @ledger.save(@changed.keys(), (home, sheet) => {
+    page = home else replace(edit @page_count, @page_count + 1)
+    @changed[page] = encode(page, sheet)
+    Link { page, checksum: stored_checksum(@changed[page]) }
+  })
+
+  @changed[header_page] = encode(header_page, Header { page_count: @page_count, first_sheet })
 }
 
 fn Pager.roll_back(self, journal: Journal) {
@@ -155,6 +183,10 @@ fn checksum(page: PageId, contents: [u8]) -> u32 {
   crc.crc32c(crc.crc32c(0, u64(page).le_bytes()), contents)
 }
 
+fn stored_checksum(image: [u8]) -> u32 {
+  image.le32(max_value_size) else panic("an image is a whole page")
+}
+
 fn encode<T: Bytes<Anywhere>>(page: PageId, value: T) -> List<u8> {
   var image = List<u8>()
   image.reserve(page_size)
@@ -168,10 +200,21 @@ fn encode<T: Bytes<Anywhere>>(page: PageId, value: T) -> List<u8> {
   image
 }
 
-fn decode<T: Bytes<Anywhere> + Owned>(page: PageId, image: [u8]) -> T {
+fn decode<T: Bytes<Anywhere> + Owned>(page: PageId, image: [u8], expected: u32?) -> T {
+  // Nothing is read from a page unless its contents have its own checksum and the expected one.
+  claim if succeeds {
+    checksum(page, image[..max_value_size]) == stored_checksum(image)
+  }
+
+  claim if succeeds { expected is none or expected == stored_checksum(image) }
+
   contents = image[..max_value_size]
-  if image.le32(max_value_size) != checksum(page, contents) {
+  if stored_checksum(image) != checksum(page, contents) {
     fail Damaged { page, problem: "its checksum is wrong" }
+  }
+
+  if expected is not none and expected != stored_checksum(image) {
+    fail Damaged { page, problem: "it or the header is out of date" }
   }
 
   var at = 0

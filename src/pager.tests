@@ -54,6 +54,60 @@ test "a page in the wrong place is noticed" {
   expect read_notes() fails Damaged { page: 2, .. }
 }
 
+fn put_back(page: PageId, older_file: [u8]) {
+  io.open_to_write("store/pages")
+    .write_at(page * page_size, older_file[page * page_size..(page + 1) * page_size])
+}
+
+test "an out-of-date page is noticed, even if it's the header or one of the ledger's" {
+  create_old_notes()
+  var pager = open("store", :writing), last_note = 0
+  for _ in 0..ledger.max_sheet_size {
+    last_note = pager.allocate()
+    pager.store(last_note, Note { text: "old" })
+  }
+
+  pager.commit()
+  older_file = io.read("store/pages")
+  pager = open("store", :writing)
+  pager.store(last_note, Note { text: "new" })
+  pager.commit()
+  expect open("store", :reading).load<Note>(last_note).text == "new"
+
+  sheet = last_note + 1
+  (stale, blamed) = each((last_note, last_note), (sheet, sheet), (header_page, sheet))
+  put_back(stale, older_file)
+  var damage: Damaged? = none
+  _ = open("store", :reading).load<Note>(last_note) catch Damaged(found) { damage = found }
+  expect damage == Damaged { page: blamed, problem: "it or the header is out of date" }
+}
+
+data HeaderWithoutLedger is Bytes { page_count: Size }
+
+test "a file from before the ledger is read, and its pages are covered as they change" {
+  create_old_notes()
+  put_back(header_page, encode(header_page, HeaderWithoutLedger { page_count: 3 }))
+  older_file = io.read("store/pages")
+  expect read_notes() == ["old", "old"]
+
+  write_notes("new")
+  expect read_notes() == ["new", "old", "new"]
+
+  put_back(root_page, older_file)
+  expect read_notes() fails Damaged { page: 1, problem: "it or the header is out of date" }
+}
+
+test "the largest header fits in a page" {
+  link = Link { page: 1 << 56, checksum: u32.max_value() }
+  first_sheet = Sheet {
+    checksums: List.filled_by(ledger.max_sheet_size, _ => some(u32.max_value())),
+    children: Map.of_pairs(List.filled_by(ledger.fanout, index => (Size((1 << 56) - index), link))),
+  }
+
+  header = Header { page_count: 1 << 56, first_sheet }
+  expect decode<Header>(header_page, encode(header_page, header), none) == header
+}
+
 test "a file that has lost its end can't be opened" {
   create_old_notes()
   io.open_to_write("store/pages").resize(3 * page_size - 1)
