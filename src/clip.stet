@@ -96,6 +96,13 @@ pub proof fn bounds_hide_no_crossing(segment: Segment, point: Fraction, box: Bou
 
 // Returns when the bird reaches `point`, rounded up to a microsecond.
 pub fn time_at(segment: Segment, point: Fraction) -> Moment {
+  spec flight = segment.end.time.micros() - segment.start.time.micros()
+  spec flown = result.micros() - segment.start.time.micros()
+  claim (flown - 1) * point.whole < flight * point.part <= flown * point.whole
+
+  // Rounding never takes it outside the flight.
+  claim segment.start.time <= result <= segment.end.time
+
   span = (segment.end.time - segment.start.time).micros()
   elapsed = span.mul_div(point.part, point.whole, :ceiling) else panic("a fraction is at most 1")
   segment.start.time + 1us * elapsed

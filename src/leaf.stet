@@ -35,6 +35,13 @@ pub fn Leaf.can_precede(self, other: Leaf) -> Bool {
 
 // Returns the segment that starts at `index`. `following` is the next leaf's first position.
 pub fn Leaf.segment(self, index: Size, following: Position?, max_silence: Duration) -> Segment {
+  // It runs to the bird's next position, in this leaf or the next, unless that's too much later.
+  spec start = @positions[index]
+  spec next = if index + 1 < @positions.size { some(@positions[index + 1]) } else { following }
+  claim result.start == start
+  claim result.end
+    == if next is some(end) and position.are_joined(start, end, max_silence) { end } else { start }
+
   Segment(@positions[index], @positions.get(index + 1) else following, max_silence)
 }
 
@@ -43,6 +50,11 @@ pub fn Leaf.bounds(self, following: Position?, max_silence: Duration) -> Bounds 
   claim every index in 0..@positions.size {
     result.contains(Bounds.around(@segment(index, following, max_silence)))
   }
+
+  // The flight to the next leaf is covered too.
+  claim result.contains(
+    Bounds.around(Segment(@positions[@positions.size - 1], following, max_silence))
+  )
 
   var bounds = Bounds.around(@segment(0, following, max_silence))
   for index in 1..@positions.size {

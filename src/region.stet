@@ -75,7 +75,26 @@ pub fn Region.new(area: Area, period: Period = Period {}) -> Region {
   }
 }
 
-pub fn Region.overlaps(self, bounds: Bounds) -> Bool { @boxes.any(box => bounds.overlaps(box)) }
+pub fn Region.overlaps(self, bounds: Bounds) -> Bool {
+  claim result == any box in @boxes { bounds.overlaps(box) }
+
+  @boxes.any(box => bounds.overlaps(box))
+}
+
+// A search never skips bounds that contain a flight through the region.
+pub proof fn pruning_hides_no_crossing(
+  region: Region,
+  bounds: Bounds,
+  segment: Segment,
+  point: Fraction,
+) {
+  require bounds.contains(Bounds.around(segment))
+  claim every box in region.boxes {
+    if clip.is_inside(segment, point, box) { region.overlaps(bounds) }
+  } by {
+    clip.bounds_hide_no_crossing(segment, point, box)
+  }
+}
 
 // Returns the parts of the segment that are inside the region, in the order that they're flown.
 // There can be two, if the area is so wide that the bird leaves by one side and enters by the

@@ -38,8 +38,56 @@ pub fn find_crossings(store: Store, region: Region) -> List<Crossing> {
 
 // Joins stretches into crossings. Each bird's have to come in time order.
 type Collector { crossings: List<Crossing> = [], latest_by_bird: Map<BirdId, Size> = Map() }
+  // The map leads to each bird's last crossing.
+  claim every bird, index in @latest_by_bird {
+    index < @crossings.size and @crossings[index].bird == bird
+  }
+  claim every index, crossing in @crossings {
+    @latest_by_bird.get(crossing.bird) is some(latest) and index <= latest
+  }
+
+// Returns the crossing that a stretch carries on: its bird's last, if the stretch begins at the
+// very position where that crossing's last segment ended.
+spec fn Collector.continued_by(
+  self,
+  bird: BirdId,
+  segment: Segment,
+  stretch: clip.Stretch,
+) -> Size? {
+  index = @latest_by_bird.get(bird) else return none
+  crossing = @crossings.get(index) else return none
+  if stretch.first.part == 0 and crossing.last_segment.end == segment.start { index } else { none }
+}
 
 fn Collector.add(edit self, bird: BirdId, segment: Segment, stretch: clip.Stretch) {
+  // A stretch lengthens the crossing that it carries on, or else begins one. No other is changed.
+  spec earlier = old @crossings
+  claim match (old self).continued_by(bird, segment, stretch) {
+    some(index) => @crossings == earlier.with_item_at(index, Crossing {
+      ..earlier[index],
+      left: clip.time_at(segment, stretch.last),
+      positions_inside: earlier[index].positions_inside + 1,
+      last_segment: segment,
+    })
+    none => @crossings
+      == earlier + [
+        Crossing {
+          bird,
+          entered: clip.time_at(segment, stretch.first),
+          left: clip.time_at(segment, stretch.last),
+          positions_inside: if stretch.first.part == 0 { 1 } else { 0 },
+          first_segment: segment,
+          last_segment: segment,
+        },
+      ]
+  }
+
+  // No crossing takes in another bird's flight, or reaches over a gap between segments.
+  claim every index, crossing in earlier {
+    @crossings.get(index) == crossing
+      or (crossing.bird == bird and crossing.last_segment.end == segment.start)
+  }
+
   left = clip.time_at(segment, stretch.last)
   starts_inside = stretch.first.part == 0
   if starts_inside and @latest_by_bird.get(bird) is some(index) {
