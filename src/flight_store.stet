@@ -167,5 +167,16 @@ pub fn Store.leaf_before(self, current: Leaf) -> Leaf? {
 const out_of_order = "it's out of order in its chain"
 
 pub fn Store.position_after(self, current: Leaf) -> Position? {
+  // It's the first position of the leaf that's linked next, and is none only at the end of the
+  // chain.
+  claim if succeeds {
+    match current.next {
+      some(page) => last Pager.load<Leaf>(page: page) returned next
+        and current.can_precede(next)
+        and result == next.positions[0]
+      none => result is none
+    }
+  }
+
   (try @leaf_after(current)).positions[0]
 }

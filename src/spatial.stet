@@ -23,12 +23,32 @@ pub fn SpatialTree.new(fanout: Fanout) -> SpatialTree { SpatialTree { fanout } }
 
 // Returns the leaves whose bounds overlap the region.
 pub fn SpatialTree.search(self, pages: Pager, region: Region) -> List<Child> {
+  // It reads the root, and in no node that it reads does it pass over a child that overlaps.
+  claim if succeeds and @root is some(root) { Pager.load<Node>(page: root) returned _ }
+  claim if succeeds {
+    every Pager.load<Node>(_, _) returned node { node.is_searched(region, result) }
+  }
+
   var found = List<Child>()
   if @root is some(root) { pages.load<Node>(root).search(pages, region, edit found) }
   found
 }
 
+// Says whether each child that overlaps the region has been found, or if it's a node, read.
+spec fn Node.is_searched(self, region: Region, found: [Child]) -> Bool {
+  every child in @children {
+    not region.overlaps(child.bounds)
+      or if @level == 0 { found.has(child) } else { Pager.load<Node>(page: child.page) returned _ }
+  }
+}
+
 fn Node.search(self, pages: Pager, region: Region, edit found: List<Child>) {
+  claim every child in old found { found.has(child) }
+  claim if succeeds { @is_searched(region, found) }
+  claim if succeeds {
+    every Pager.load<Node>(_, _) returned node { node.is_searched(region, found) }
+  }
+
   for child in @children {
     if not region.overlaps(child.bounds) { continue }
     if @level == 0 {
