@@ -1,7 +1,8 @@
 // The storage engine: a chain of leaves for each bird, and the two trees that lead into the chains.
 import bytes { Bytes }
+import ./chain { Part, divide, link_back, position_after_part }
 import ./directory { Directory }
-import ./leaf { Filling, Leaf }
+import ./leaf { Leaf }
 import ./pager { Damaged, PageId, Pager }
 import ./position { Position }
 import ./region
@@ -107,37 +108,61 @@ fn Store.start_chain(edit self, bird: BirdId, sorted: [Position]) -> Size {
 // Stores a leaf that has gained positions. What doesn't fit goes into new leaves, linked in after
 // it.
 fn Store.save_leaf(edit self, page: PageId, grown: Leaf, following: Position?) {
-  filling = if grown.next is none { Filling.packed } else { Filling.even }
-  bundles = leaf.split(grown.positions, @settings.leaf_capacity, filling)
-  var homes: List<PageId> = [page]
-  for bundle in bundles[1..] {
-    home = @pages.allocate()
-    homes.push(home)
-    @directory.insert(edit @pages, directory.Entry {
-      bird: grown.bird,
-      since: bundle[0].time,
-      page: home,
-    })
+  claim before divide(_, home, whole, _) { home == page and whole == grown }
+
+  // Each part is stored under bounds that take in the flight to the next leaf.
+  claim if succeeds {
+    last divide returned parts and every index, part in parts {
+      Store.save_part(_, part, position_after_part(parts, index, following)) returned _
+    }
   }
 
-  for index, positions in bundles {
-    part = Leaf {
-      bird: grown.bird,
-      positions,
-      previous: homes.get(index - 1) else grown.previous,
-      next: homes.get(index + 1) else grown.next,
-      parent: if index == 0 { grown.parent } else { none },
+  // The directory learns of each new leaf, and the next leaf links back to the last of them.
+  claim if succeeds {
+    last divide returned parts
+      and every index in 1..parts.size { Directory.insert(entry: parts[index].entry()) returned _ }
+  }
+
+  claim if succeeds and grown.next is some(next) {
+    last divide returned parts
+      and (parts.size == 1 or link_back(_, next, parts[parts.size - 1].page) returned _)
+  }
+
+  parts = divide(edit @pages, page, grown, @settings.leaf_capacity)
+  for index, part in parts {
+    invariant every done in 0..index {
+      Store.save_part(_, parts[done], position_after_part(parts, done, following)) returned _
     }
 
-    bounds = part.bounds(bundles.get(index + 1)?.first() else following, @settings.max_silence)
-    @spatial.put(edit @pages, homes[index], part, bounds)
+    invariant every done in 1..index { Directory.insert(entry: parts[done].entry()) returned _ }
+
+    if index > 0 { @directory.insert(edit @pages, part.entry()) }
+    @save_part(part, position_after_part(parts, index, following))
   }
 
   // The next leaf is read only now, since the spatial tree may just have given it a new parent.
-  if homes.size > 1 and grown.next is some(next) {
-    relinked = Leaf { ..@pages.load<Leaf>(next), previous: homes.last() }
-    @pages.store(next, relinked)
+  if parts.size > 1 and grown.next is some(next) {
+    link_back(edit @pages, next, parts[parts.size - 1].page)
   }
+}
+
+fn Store.save_part(edit self, part: Part, following: Position?) {
+  claim if succeeds {
+    SpatialTree.put(
+      _,
+      _,
+      part.page,
+      part.leaf,
+      part.leaf.bounds(following, @settings.max_silence),
+    ) returned _
+  }
+
+  @spatial.put(
+    edit @pages,
+    part.page,
+    part.leaf,
+    part.leaf.bounds(following, @settings.max_silence),
+  )
 }
 
 // Returns the leaf where the bird's position at this time is or would be, and its page.

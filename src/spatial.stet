@@ -59,6 +59,16 @@ fn Node.search(self, pages: Pager, region: Region, edit found: List<Child>) {
   }
 }
 
+spec fn differ_only_in_parent(one: Leaf, other: Leaf) -> Bool {
+  one.positions == other.positions
+    and (one.bird, one.previous, one.next) == (other.bird, other.previous, other.next)
+}
+
+// Says whether this is the leaf that was just read from `page`, apart from its parent.
+spec fn is_reparented(page: PageId, leaf: Leaf) -> Bool {
+  last Pager.load<Leaf>(page: page) returned was and differ_only_in_parent(leaf, was)
+}
+
 // Stores a new or changed leaf, and files it under its bounds.
 pub fn SpatialTree.put(
   edit self,
@@ -67,6 +77,17 @@ pub fn SpatialTree.put(
   take leaf: Leaf,
   bounds: Bounds,
 ) {
+  // The leaf is stored, and the tree changes nothing in this or any other leaf but its parent.
+  claim if succeeds {
+    any Pager.store<Leaf>(_, home, stored) returned _ {
+      home == page and differ_only_in_parent(stored, leaf)
+    }
+  }
+
+  claim before Pager.store<Leaf>(_, home, stored) {
+    (home == page and differ_only_in_parent(stored, leaf)) or is_reparented(home, stored)
+  }
+
   (parent, node) = @choose_parent(edit pages, Child { bounds, page }, leaf.parent)
   leaf.parent = parent
   pages.store(page, leaf)
@@ -104,6 +125,8 @@ fn SpatialTree.choose_parent(
 
 // Stores a node, splits it if it's too full, and brings its ancestors up to date.
 fn SpatialTree.save(edit self, edit pages: Pager, page: PageId, take node: Node) {
+  claim before Pager.store<Leaf>(_, home, stored) { is_reparented(home, stored) }
+
   if node.parent is some(parent_page) {
     var parent = load_at_level(pages, parent_page, node.level + 1)
     slot = parent.slot_of(page)
