@@ -66,20 +66,91 @@ pub fn Store.commit(take self) {
 // Adds positions, which may be in any order, and returns how many were new. If it fails, some may
 // have been added, so drop the store without committing.
 pub fn Store.add(edit self, name: BirdName, take positions: List<Position>) -> Size {
+  // The whole batch, and nothing else, goes to this bird's chain.
+  claim if succeeds and not positions.is_empty() {
+    last Roster.enroll(name: name) returned id
+      and (any Store.start_chain(_, whose, sorted) returned _ {
+        whose == id and is_permutation(sorted, positions)
+      }
+        or any Store.extend_chain(_, whose, sorted) returned _ {
+          whose == id and is_permutation(sorted, positions)
+        })
+  }
+
+  // A bird that the directory knows never gets a second chain.
+  claim before Store.start_chain(_, whose, _) {
+    last Directory.find(_, _, whose, head_time) returned none
+  }
+
   if positions.is_empty() { return 0 }
 
   bird = @roster.enroll(edit @pages, name)
   positions.sort_by_int(position => position.time.micros())
   if @directory.find(@pages, bird, head_time) is none { return @start_chain(bird, positions) }
+  @extend_chain(bird, positions)
+}
+
+// Shares the positions out among the bird's leaves.
+fn Store.extend_chain(edit self, bird: BirdId, sorted: [Position]) -> Size {
+  proved require every j in 0..sorted.size {
+    every i in 0..j { sorted[i].time <= sorted[j].time }
+  }
+
+  claim if succeeds {
+    every position in sorted { is_kept(bird, position) }
+  }
+
+  // A leaf keeps its page, its links and its positions, and gains only some of these.
+  claim before Store.save_leaf(_, home, grown, _) {
+    last Store.leaf_for returned found
+      and home == found.0
+      and (grown.bird, grown.previous, grown.next) == (bird, found.1.previous, found.1.next)
+      and every position in found.1.positions { grown.positions.has(position) }
+      and every position in grown.positions {
+        found.1.positions.has(position) or sorted.has(position)
+      }
+  }
+
+  // It still ends before the next leaf begins.
+  claim before Store.save_leaf(_, _, grown, next) {
+    last Store.leaf_for returned found
+      and last Store.position_after(current: found.1) returned next
+      and every position in grown.positions {
+        next is not some(limit) or position.time < limit.time
+      }
+  }
+
+  // Only a chain's first leaf gains a position at its front, so none reaches into the one before
+  // it.
+  claim before Store.save_leaf(_, _, grown, _) {
+    last Store.leaf_for returned found
+      and (grown.previous is none or found.1.positions[0].time <= grown.positions[0].time)
+  }
 
   var added = 0, done = 0
-  while done < positions.size {
-    (page, target) = @leaf_for(bird, positions[done].time)
+  while done < sorted.size {
+    invariant every i in 0..done { is_kept(bird, sorted[i]) }
+    decreases sorted.size - done
+
+    (page, target) = @leaf_for(bird, sorted[done].time)
     following = @position_after(target)
-    count = positions[done..].partition_point(
+    count = sorted[done..].partition_point(
       position => following is not some(limit) or position.time < limit.time
     )
-    merged = leaf.merge(target.positions, positions[done..done + count])
+    if count == 0
+        or (target.previous is not none and sorted[done].time < target.positions[0].time) {
+      fail Damaged { page, problem: "the directory leads to it for the wrong time" }
+    }
+
+    merged = leaf.merge(target.positions, sorted[done..done + count])
+    prove every position in target.positions { merged.has(position) }
+    prove every position in merged {
+      target.positions.has(position) or sorted[done..done + count].has(position)
+    }
+
+    prove every i in done..done + count { merged.has(sorted[i]) }
+    proof leaf.all_pairs_are_in_order(target.positions)
+    proof leaf.same_size_adds_nothing(target.positions, merged)
     done += count
     if merged.size == target.positions.size { continue }
 
@@ -90,11 +161,30 @@ pub fn Store.add(edit self, name: BirdName, take positions: List<Position>) -> S
   added
 }
 
+// Says whether the position is in one of the bird's leaves that has been read or saved.
+spec fn is_kept(bird: BirdId, position: Position) -> Bool {
+  any Store.leaf_for(_, _, _) returned found {
+    found.1.bird == bird and found.1.positions.has(position)
+  }
+    or any Store.save_leaf(_, _, grown, _) returned _ {
+      grown.bird == bird and grown.positions.has(position)
+    }
+}
+
 // The directory has a chain's first leaf under this time, and every other under that of its first
 // position. So only a first leaf can gain a position at its front, and no key ever changes.
 pub const head_time = region.earliest
 
 fn Store.start_chain(edit self, bird: BirdId, sorted: [Position]) -> Size {
+  // The new chain has just these positions.
+  claim if succeeds {
+    last Store.save_leaf(_, _, first, _) returned _
+      and first.bird == bird
+      and first.previous is none
+      and first.next is none
+      and every position: Position { first.positions.has(position) == sorted.has(position) }
+  }
+
   positions = leaf.merge([], sorted)
   added = positions.size
   page = @pages.allocate()

@@ -91,3 +91,23 @@ test "a conflict is noticed wherever it is in a leaf" {
   _ = store.add("tern", tern_at([0, 1, 2, 3, 4, 5, 6]))
   expect store.add("tern", [at(each(0..7), 50, 50)]) fails leaf.Conflict { .. }
 }
+
+test "a directory that leads to the wrong leaf is damage, and not a loop or a misplaced position" {
+  var store = small_store(10m)
+  _ = store.add("tern", tern_at([0, 10, 20, 30, 40]))
+  var (page, second) = store.leaf_for(0, minute(30))
+  store.commit()
+
+  // The second leaf no longer starts at minute 30, where the directory has it.
+  (start, late) = each((25, 27), (35, 33))
+  second.positions[0].time = minute(start)
+  var pages = pager.open("store", :writing)
+  pages.store(page, second)
+  pages.commit()
+
+  store = open("store", :writing)
+  expect store.add("tern", tern_at([late])) fails Damaged {
+    problem: "the directory leads to it for the wrong time",
+    ..,
+  }
+}

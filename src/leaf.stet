@@ -29,6 +29,24 @@ pub fn is_in_time_order(positions: [Position]) -> Bool {
   every i in 1..positions.size { positions[i - 1].time < positions[i].time }
 }
 
+pub proof fn all_pairs_are_in_order(positions: [Position]) {
+  require is_in_time_order(positions)
+  claim every j in 0..positions.size {
+    every i in 0..j { positions[i].time < positions[j].time }
+  }
+}
+
+// A merge that's no longer than what was stored has nothing new in it.
+pub proof fn same_size_adds_nothing(stored: [Position], merged: [Position]) {
+  require is_in_time_order(stored), every position in stored { merged.has(position) }
+  claim if merged.size == stored.size {
+    every position in merged { stored.has(position) }
+  }
+
+  all_pairs_are_in_order(stored)
+  pigeonhole(stored, position => position, merged)
+}
+
 pub fn Leaf.can_precede(self, other: Leaf) -> Bool {
   @bird == other.bird and @positions[@positions.size - 1].time < other.positions[0].time
 }
