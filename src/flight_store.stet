@@ -49,6 +49,8 @@ pub fn open(folder: Path, access: pager.Access) -> Store {
 
 // Saves everything that was added since the store was opened, or none of it.
 pub fn Store.commit(take self) {
+  claim if succeeds and @pages.has_changes() { Pager.commit returned _ }
+
   if not @pages.has_changes() { return }
 
   root = Root {

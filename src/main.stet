@@ -12,6 +12,9 @@ import ./region { Area, Period, Region }
 import ./report
 import ./spatial
 
+// Nothing changes a store's files behind the journal's back.
+claim never uses files except [files.read, pager.create, pager.open, pager.Pager.commit]
+
 // Stores birds' flight paths, and finds who crossed an area and where they went.
 type Command =
   | init(store: cli.File, Init)                // make an empty store in a folder
@@ -71,6 +74,12 @@ fn period(since: Moment?, until: Moment?) -> Period {
 data InTwoPlaces { name: Text, time: Moment }
 
 fn add(folder: Path, file: Path?) {
+  // A batch has one commit, which no refusal comes before, and is only acknowledged after it.
+  claim flight_store.Store.commit.calls.size <= 1
+  claim before flight_store.Store.commit(_) { flight_store.Store.add never failed }
+  claim before flight_store.Store.add(_, _, _) { flight_store.Store.commit never called }
+  claim before Console.print(_) { flight_store.Store.commit returned _ }
+
   // The input is read before the store is locked, so that a slow pipe holds nobody up.
   batch.Batch { by_bird, size } = batch.read(io.reader_or_stdin(file))
   var store = flight_store.open(folder, :writing), added = 0

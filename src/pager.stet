@@ -57,6 +57,28 @@ pub fn create<T: Bytes<Anywhere>>(folder: Path, root: T) {
 
 // Waits for its turn: there can be many readers or one writer.
 pub fn open(folder: Path, access: Access) -> Pager {
+  // It takes the lock first, and a writer shares that with nobody.
+  claim before read_journal(_) { io.lock(shared: access is :reading) returned _ }
+
+  // No page is read until a journal has been looked for, and a writer has rolled back any it found.
+  claim before read_image(_, _) {
+    last read_journal(folder) returned found
+      and (access is :reading
+        or found is not some(journal)
+        or any Pager.roll_back(_, undone) returned _ { identical(undone, journal) })
+  }
+
+  // A writer first makes the journal's presence or absence durable.
+  claim before read_journal(_) { access is :reading or io.sync(folder) returned _ }
+
+  // A reader changes nothing, and sees the journal's pages in place of the file's.
+  claim if access is :reading { Pager.roll_back never called }
+  claim never uses files except [files.read, io.lock, io.open_to_write, io.sync, Pager.roll_back]
+  claim if succeeds and access is :reading {
+    last read_journal returned found
+      and (found is not some(journal) or identical(result.changed, journal.originals))
+  }
+
   lock = io.lock("{folder}/", shared: access is :reading)
   file = match access {
     :reading => io.open("{folder}/pages")
@@ -119,10 +141,37 @@ pub fn Pager.commit(take self) {
   claim before io.File.write_at(_, _, _) { io.save returned _ }
   claim before io.remove(_, _) { last io.File.sync returned _ }
 
-  var journal = Journal { page_count: @load<Header>(header_page).page_count, originals: Map() }
+  claim if succeeds { Pager.write_changes returned _ }
+
+  saved_count = @load<Header>(header_page).page_count
   @store_header()
+  @write_changes(saved_count)
+}
+
+// `saved_count` is how many pages the file has so far.
+fn Pager.write_changes(self, saved_count: Size) {
+  // The journal is durable, and has what was read from each page that will be overwritten.
+  claim before io.save(_, _, is_durable) { is_durable }
+  claim before save_journal(_, saved) {
+    saved.page_count == saved_count and every page, _ in @changed {
+      page >= saved_count
+        or (saved.originals.get(page) is some(original) and read_image(_, page) returned original)
+    }
+  }
+
+  // The journal stays until a sync, and unless it's rolling back, that follows every change.
+  claim before io.remove(_, _) { last io.File.sync returned _ }
+  claim before io.remove(_, _) {
+    write_images failed _ or (are_written(@changed) and is_synced())
+  }
+
+  // It only succeeds if nothing was rolled back, and the journal is gone for good.
+  claim if succeeds { write_images never failed and Pager.roll_back never called }
+  claim if succeeds { io.remove(durable: true) returned _ }
+
+  var journal = Journal { page_count: saved_count, originals: Map() }
   for page, _ in @changed {
-    if page < journal.page_count { journal.originals[page] = read_image(@file, page) }
+    if page < saved_count { journal.originals[page] = read_image(@file, page) }
   }
 
   save_journal(@folder, journal)
@@ -148,6 +197,25 @@ fn Pager.store_header(edit self) {
 }
 
 fn Pager.roll_back(self, journal: Journal) {
+  // Only the journal's pages are written, each to its own place.
+  claim before io.File.write_at(_, at, image) {
+    any page, original in journal.originals { at == page * page_size and image == original }
+  }
+
+  // The journal stays until the file has its old size and all of those pages, and has been synced.
+  claim before io.remove(_, is_durable) {
+    is_durable
+      and last io.File.resize(size: journal.page_count * page_size) returned _
+      and are_written(journal.originals)
+      and is_synced()
+  }
+
+  claim before io.remove(_, _) {
+    after io.File.resize(_, _) returned _ { io.File.sync returned _ }
+  }
+
+  claim if succeeds { io.remove returned _ }
+
   @file.resize(journal.page_count * page_size)
   write_images(@file, journal.originals)
   io.remove("{@folder}/journal")
@@ -168,7 +236,18 @@ fn read_journal(folder: Path) -> Journal? {
   journal
 }
 
+spec fn are_written(images: Map<PageId, List<u8>>) -> Bool {
+  every page, image in images { io.File.write_at(_, page * page_size, image) returned _ }
+}
+
+// Says whether a sync has succeeded since each write.
+spec fn is_synced() -> Bool {
+  after io.File.write_at(_, _, _) returned _ { io.File.sync returned _ }
+}
+
 fn write_images(file: io.File, images: Map<PageId, List<u8>>) {
+  claim if succeeds { are_written(images) and is_synced() }
+
   for page, image in images { file.write_at(page * page_size, image) }
   file.sync()
 }
