@@ -1,6 +1,7 @@
 #!/usr/bin/env python3
 """Kills the built program while it commits late positions, and checks the chains after each kill."""
 import os
+import pathlib
 import subprocess
 import time
 
@@ -8,6 +9,9 @@ PROGRAM = os.environ["PROGRAM"]
 ROUNDS = 12
 BIRDS = 20
 BATCH_PER_BIRD = 1000
+MAX_TRIES = 200
+PAGES = pathlib.Path("db/pages")
+JOURNAL = pathlib.Path("db/journal")
 
 
 def run(*arguments):
@@ -32,30 +36,50 @@ def write_batch(times):
         batch.writelines(f"bird{bird},{when},{bird},0\n" for when in times for bird in range(BIRDS))
 
 
+def kill_writer(is_due, delay):
+    """Returns whether the kill left a journal, and whether the pages had changed by then."""
+    original = PAGES.read_bytes()
+    writer = subprocess.Popen([PROGRAM, "add", "db", "batch.csv"], stdout=subprocess.DEVNULL)
+    while writer.poll() is None and not is_due():
+        time.sleep(0.00001)  # Waking up gets this script a turn, even on the writer's core.
+    time.sleep(delay)
+    writer.kill()
+    writer.wait()
+    return JOURNAL.exists(), PAGES.read_bytes() != original
+
+
+def check_recovery(survivors, after):
+    assert stored_times() == [survivors] * BIRDS
+    run("add", "db", "batch.csv")
+    assert stored_times() == [after] * BIRDS
+    assert not JOURNAL.exists()
+
+
+def tear_commit(original):
+    """Tries again from the same pages, until a kill lands between a commit's first write and its end."""
+    for _ in range(MAX_TRIES):
+        JOURNAL.unlink(missing_ok=True)
+        PAGES.write_bytes(original)
+        os.utime(PAGES, (0, 0))
+        if kill_writer(lambda: PAGES.stat().st_mtime != 0, delay=0) == (True, True):
+            return
+    raise AssertionError(f"none of {MAX_TRIES} kills interrupted a commit")
+
+
 run("init", "db")
 before = times_of(0)
 write_batch(before)
 run("add", "db", "batch.csv")
 
-interrupted = 0
 for round_number in range(1, ROUNDS):
     write_batch(times_of(round_number))
     after = sorted(before + times_of(round_number))
-
-    writer = subprocess.Popen([PROGRAM, "add", "db", "batch.csv"], stdout=subprocess.DEVNULL)
-    while writer.poll() is None and not os.path.exists("db/journal"):
-        pass
-    time.sleep(0.0002 * (round_number - 1))
-    writer.kill()
-    writer.wait()
+    original = PAGES.read_bytes()
 
     # The commit had begun, so it's either finished or has left its journal.
-    has_journal = os.path.exists("db/journal")
-    interrupted += has_journal
-    assert stored_times() == [before if has_journal else after] * BIRDS
+    has_journal, _ = kill_writer(JOURNAL.exists, delay=0.0002 * (round_number - 1))
+    check_recovery(before if has_journal else after, after)
 
-    run("add", "db", "batch.csv")
-    assert stored_times() == [after] * BIRDS
+    tear_commit(original)
+    check_recovery(before, after)
     before = after
-
-print(f"{interrupted} of {ROUNDS - 1} commits were interrupted")
