@@ -2,6 +2,8 @@
 import server/scenarios {
   CommandResult, check_all_or_nothing, check_concurrent, read_file_bytes, run_command, write_file,
 }
+import ./model { Question, Sighting }
+import ./samples { minute }
 
 // The stork flies north-east, and is then silent for a day. The crane rests at 5, 5.
 const spring = """
@@ -280,5 +282,104 @@ test "each crossing comes with the journey before and after it" with scenarios {
     expect output("journeys db --area 4,4,6,6 --before 3h --after 4h").lines()[1..]
       == rows.lines()[2..]
     expect run_command("journeys db --area 4,4,6,6 --after -1h").exit_code == 2
+  })
+}
+
+type HalfMinutes = Int where 0 <= it <= 12
+
+// The question's period is left open at an end whose option isn't given.
+data Query {
+  question: Question,
+  has_since: Bool,
+  has_until: Bool,
+  before: HalfMinutes?,
+  after: HalfMinutes?,
+}
+
+fn Query.asked(self) -> Question {
+  var question = @question.ordered()
+  if not @has_since { question.minutes[0] = 0 }
+  if not @has_until { question.minutes[1] = model.last_minute }
+  question
+}
+
+fn Query.period_options(self) -> Text {
+  var options = ""
+  if @has_since { options.add(" --since {stamp(minute(@asked().minutes[0]))}") }
+  if @has_until { options.add(" --until {stamp(minute(@asked().minutes[1]))}") }
+  options
+}
+
+fn Query.search_options(self) -> Text {
+  Question { west, east, rows, .. } = @asked()
+  "--area {west * 60},{rows[0]},{east * 60},{rows[1]}{@period_options()}"
+}
+
+fn Query.journey_options(self) -> Text {
+  var options = @search_options()
+  if @before is not none { options.add(" --before {reach(@before)}") }
+  if @after is not none { options.add(" --after {reach(@after)}") }
+  options
+}
+
+fn reach(limit: HalfMinutes?) -> Duration {
+  if limit is some(count) { 30s * count } else { 24h }
+}
+
+fn stamp(moment: Moment) -> Text { time.Timestamp.of(moment).text() }
+
+fn cells(seen: Sighting) -> Text { "{stamp(seen.time())},{seen.row},{seen.column * 60}" }
+
+fn expect_model_track(sent: [Sighting], query: Query, name: Str) {
+  [since, until] = query.asked().minutes
+  shown = model.track_of(sent, name).filter(seen => since <= seen.minute <= until)
+  var expected = "bird,journey,time,lat,lon\n"
+  for index, journey in model.journeys_of(shown) {
+    for seen in journey { expected.add("{name},{index + 1},{cells(seen)}\n") }
+  }
+
+  expect output("track db {name}{query.period_options()}") == expected
+}
+
+fn expect_model_search(sent: [Sighting], query: Query) {
+  var crossings = "crossing,bird,entered,left,positions_inside\n"
+  var journeys = "crossing,bird,phase,time,lat,lon\n"
+  for index, stay in query.asked().crossings(sent) {
+    label = "{index + 1},{stay.name}"
+    crossings.add("{label},{stamp(stay.entered)},{stamp(stay.left)},{stay.positions_inside}\n")
+    for seen in stay.journey(sent, reach(query.before), reach(query.after)) {
+      journeys.add("{label},{stay.phase_of(seen)},{cells(seen)}\n")
+    }
+  }
+
+  expect output("crossings db {query.search_options()}") == crossings
+  expect output("journeys db {query.journey_options()}") == journeys
+}
+
+test "tracks, crossings and journeys match the model, with any of their options" (
+  sightings: List<Sighting>,
+  queries: [Query; 6],
+) with scenarios {
+  sent = model.without_conflicts(sightings)
+  scenarios.run(main, autostart: false, () => {
+    _ = output("init db --leaf-size 2 --max-silence {model.silent_minutes}m")
+    for rows in sent.chunks(10) {
+      lines = rows.map(seen => "{seen.bird.name},{cells(seen)}\n")
+      _ = output("add db", "bird,time,lat,lon\n{lines.join("")}")
+    }
+
+    for query in queries {
+      expect_model_search(sent, query)
+      for bird in Set.of(sent.map(seen => seen.bird)) { expect_model_track(sent, query, bird.name) }
+    }
+  })
+}
+
+test "a reach or a period far beyond the data changes no journey" with scenarios {
+  with_store(() => {
+    search = "journeys db --area 4,4,6,6"
+    expect output("{search} --before 2000000h --after 2000000h") == output(search)
+    expect output("{search} --since 0000-01-01T00:00:00Z --until 9999-12-31T23:59:59Z")
+      == output(search)
   })
 }

@@ -1,5 +1,6 @@
 import system { FakeDisk }
 import ./flight_store
+import ./model { Question, Sighting, Stay }
 import ./position { Degrees, Position }
 import ./region { Area, Period }
 import ./samples { at, minute, small_store }
@@ -42,96 +43,16 @@ test "a stay is one crossing across leaves, but two across a silence" {
   expect marsh_crossings(store) == [(minute(0), minute(6), 7), (minute(17), minute(17), 1)]
 }
 
-// The model's globe is a coarse grid, whose columns are 60 degrees apart. No segment moves more
-// than four cells, so a bird only meets a grid line at a multiple of 5 seconds. Looking at it twice
-// as often therefore finds each entry and exit exactly.
-type Row = Int where 0 <= it <= 4
-type Column = Int where -3 <= it <= 3
-type Minute = Int where 0 <= it <= 20
-type Bird = crane | tern
-
-const ticks_per_minute = 24
-const tick_length = 2500ms
-const silent_minutes = 3
-
-data Sighting { bird: Bird, minute: Minute, row: Row, column: Column }
-data Question { minutes: [Minute; 2], rows: [Row; 2], west: Column, east: Column }
-data Stay { name: Text, entered: Moment, left: Moment, positions_inside: Size }
-
-// The place is `row / scale` and `column / scale`.
-fn Question.has_place(self, row: Int, column: Int, scale: Int) -> Bool {
-  width = if @west <= @east { @east - @west } else { @east - @west + 6 }
-  @rows[0] * scale <= row <= @rows[1] * scale
-    and (column - @west * scale).floor_mod(6 * scale) <= width * scale
-}
-
-fn Question.has_bird(self, track: [Sighting], tick: Int) -> Bool {
-  start = track.last_where(seen => seen.minute * ticks_per_minute <= tick) else return false
-  end = track.first_where(seen => seen.minute * ticks_per_minute >= tick) else return false
-  if start == end { return @has_place(start.row, start.column, 1) }
-  if end.minute - start.minute > silent_minutes { return false }
-
-  direct = end.column - start.column
-  eastward = [direct, direct - 6, direct + 6].min_by(way => way.abs()) else never
-  span = (end.minute - start.minute) * ticks_per_minute
-  elapsed = tick - start.minute * ticks_per_minute
-  @has_place(
-    start.row * span + (end.row - start.row) * elapsed,
-    start.column * span + eastward * elapsed,
-    span,
-  )
-}
-
-fn Question.stays(self, track: [Sighting]) -> List<Stay> {
-  var stays = List<Stay>(), was_inside = false
-  for tick in @minutes[0] * ticks_per_minute..=@minutes[1] * ticks_per_minute {
-    is_inside = @has_bird(track, tick)
-    if is_inside {
-      now = minute(0) + tick_length * tick
-      if not was_inside {
-        stays.push(Stay { name: track[0].bird.name, entered: now, left: now, positions_inside: 0 })
-      }
-
-      edit stay = stays[stays.size - 1]
-      stay.left = now
-      stay.positions_inside += track.count(seen => seen.minute * ticks_per_minute == tick)
-    }
-
-    was_inside = is_inside
-  }
-
-  stays
-}
-
-fn Question.region(self) -> Region {
-  Region(
-    Area {
-      west: Degrees(@west * 60),
-      south: Degrees(@rows[0]),
-      east: Degrees(@east * 60),
-      north: Degrees(@rows[1]),
-    },
-    Period { since: minute(@minutes[0]), until: minute(@minutes[1]) },
-  )
-}
-
 test "crossings match a model that watches each bird fly" (
   sightings: List<Sighting>,
   drawn: Question,
 ) {
-  var question = copy drawn
-  question.minutes.sort()
-  question.rows.sort()
-
-  var store = small_store(1m * silent_minutes), sent = Map<(Bird, Minute), Sighting>()
-  for sighting in sightings {
-    // A bird's second sighting in one minute is sent as a repeat of the first.
-    seen = sent.get_or_insert((sighting.bird, sighting.minute), sighting)
+  (sent, question) = (model.without_conflicts(sightings), drawn.ordered())
+  var store = small_store(1m * model.silent_minutes)
+  for seen in sent {
     _ = store.add(seen.bird.name, [at(seen.minute, Degrees(seen.row), Degrees(seen.column * 60))])
   }
 
-  in_order = sent.values().sorted_by(seen => seen.minute)
-  expected = Bird.all.flat_map(bird => question.stays(in_order.filter(seen => seen.bird == bird)))
   found = find_crossings(store, question.region()).map(crossing => Stay {
     name: store.roster.names[crossing.bird],
     entered: crossing.entered,
@@ -139,7 +60,7 @@ test "crossings match a model that watches each bird fly" (
     positions_inside: crossing.positions_inside,
   })
 
-  expect found == expected.sorted_by(stay => stay.entered)
+  expect found == question.crossings(sent)
 }
 
 fn pages_read(work: fn()) -> Int {
