@@ -44,17 +44,39 @@ fn Cursor.step_back(edit self, store: Store) -> Bool {
 // Passes on the bird's positions in the period, each with the number of its journey. The first is
 // 1, and the next begins after each silence that's too long.
 pub fn track<E>(store: Store, bird: BirdId, period: Period, visit: fn(Int, Position) fails E) {
+  // Two positions in a row have the same number exactly when the silence between them isn't too
+  // long.
+  claim before pass_on<Int>(number, later, _) {
+    if last pass_on<Int>(last_number, earlier, _) returned _ {
+      number
+        == if position.are_joined(earlier, later, store.settings.max_silence) {
+          last_number
+        } else {
+          last_number + 1
+        }
+    } else {
+      number == 1
+    }
+  }
+
   var cursor = Cursor(store, bird, period.since), journey = 1, previous: Position? = none
   if cursor.position().time < period.since and not cursor.step_forward(store) { return }
 
   while cursor.position().time <= period.until {
+    invariant match previous {
+      some(earlier) => last pass_on<Int>(last_number, passed, _) returned _
+        and last_number == journey
+        and passed == earlier
+      none => pass_on<Int> never called and journey == 1
+    }
+
     current = cursor.position()
     if previous is some(earlier)
         and not position.are_joined(earlier, current, store.settings.max_silence) {
       journey += 1
     }
 
-    visit(journey, current)
+    pass_on(journey, current, visit)
     previous = current
     if not cursor.step_forward(store) { return }
   }
@@ -70,19 +92,30 @@ pub fn journey<E>(
   period: Period,
   visit: fn(Phase, Position) fails E,
 ) {
+  // It goes forward in time, and never through too long a silence.
+  claim before pass_on<Phase>(_, later, _) {
+    if last pass_on<Phase>(_, earlier, _) returned _ {
+      0 < later.time.micros() - earlier.time.micros() <= store.settings.max_silence.micros()
+    }
+  }
+
   var cursor = Cursor(store, crossing.bird, journey_start(store, crossing, period.since))
   var inside_to_come = crossing.positions_inside
   until = max(period.until, crossing.last_segment.end.time)
   loop {
+    invariant if last pass_on<Phase>(_, earlier, _) returned _ {
+      position.are_joined(earlier, cursor.position(), store.settings.max_silence)
+    }
+
     // `left` is rounded up, and so could equal the time of a position that's just outside.
     current = cursor.position()
     if current.time < crossing.entered {
-      visit(:before, current)
+      pass_on(Phase.before, current, visit)
     } else if inside_to_come > 0 {
       inside_to_come -= 1
-      visit(:inside, current)
+      pass_on(Phase.inside, current, visit)
     } else {
-      visit(:after, current)
+      pass_on(Phase.after, current, visit)
     }
 
     if not cursor.step_forward(store) or cursor.position().time > until { return }
@@ -98,4 +131,9 @@ fn journey_start(store: Store, crossing: Crossing, since: Moment) -> Moment {
   }
 
   first.time
+}
+
+// A claim can't name a parameter's calls, so each walk only calls `visit` through here.
+fn pass_on<Label, E>(label: Label, position: Position, visit: fn(Label, Position) fails E) {
+  visit(label, position)
 }
