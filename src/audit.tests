@@ -1,4 +1,5 @@
 import system { FakeDisk }
+import ./ledger
 import ./samples { at, minute, small_store }
 
 with Fs, Disk, FileInfo, FileControl = FakeDisk.new()
@@ -47,4 +48,14 @@ test "each kind of inconsistency is noticed" {
   var problem = ""
   _ = check(flight_store.open("store", :reading)) catch Damaged(damage) { problem = damage.problem }
   expect problem == fault.problem
+}
+
+test "a store that has outgrown the ledger's first sheet is sound, before and after its commit" {
+  var store = small_store(1h)
+  _ = store.add("tern", List.filled_by(800, time => at(time, 0, 0)))
+  uncommitted = check(store).pages
+  expect uncommitted > ledger.max_sheet_size
+
+  store.commit()
+  expect check(flight_store.open("store", :reading)).pages == uncommitted + 1
 }

@@ -67,7 +67,7 @@ pub fn Ledger.save(edit self, changed: [PageId], store_sheet: fn(PageId?, Sheet)
   @sheets[0]
 }
 
-// Returns how many pages the sheets take up.
-pub fn Ledger.page_count(self) -> Size { @sheets.size - 1 }
+// Returns how many pages the sheets take up. A new sheet has none until it's saved.
+pub fn Ledger.page_count(self) -> Size { @sheets.sum(sheet => sheet.children.size) }
 
 fn Ledger.link_to(self, number: Size) -> Link? { @sheets[number / fanout].children.get(number) }
