@@ -82,6 +82,13 @@ test "an out-of-date page is noticed, even if it's the header or one of the ledg
   expect damage == Damaged { page: blamed, problem: "it or the header is out of date" }
 }
 
+test "another store's page is noticed, even before the first commit" {
+  create("store", Note { text: "mine" })
+  create("other", Note { text: "theirs" })
+  put_back(root_page, io.read("other/pages"))
+  expect read_notes() fails Damaged { page: 1, .. }
+}
+
 data HeaderWithoutLedger is Bytes { page_count: Size }
 
 test "a file from before the ledger is read, and its pages are covered as they change" {
@@ -164,6 +171,20 @@ test "a damaged journal is neither used nor ignored" {
   saved = io.read("store/journal")
   io.save("store/journal", saved[..each(0..saved.size)])
   expect open("store", each(Access.all)) fails DamagedJournal {}
+}
+
+test "a flipped bit in a journal is noticed before anything is rolled back" {
+  create_old_notes()
+  original = io.read("store/pages")
+  var journal = Journal { page_count: 3, originals: Map() }
+  journal.originals[root_page] = encode(root_page, Note { text: "old" })
+  save_journal("store", journal)
+
+  var saved = io.read("store/journal")
+  saved[each(0, 10, 2000, saved.size - 1)] ^= 1
+  io.save("store/journal", saved)
+  expect open("store", each(Access.all)) fails DamagedJournal {}
+  expect io.read("store/pages") == original
 }
 
 test "new pages don't adopt a journal that's lying around" {

@@ -1,4 +1,5 @@
 import system { FakeDisk }
+import ./pager
 import ./position { Degrees, Longitude }
 import ./region { Area, Region }
 import ./samples { at, minute, small_store }
@@ -45,4 +46,22 @@ test "a position that's outside by less than a microsecond's flight isn't called
   crossing = search.find_crossings(store, Region(Area { west: 1, south: 0, east: 2, north: 0 }))[0]
   journey(store, crossing, Period {}, (phase, _) => phases.push(phase))
   expect phases == [:before, :after]
+}
+
+test "a link that leads back in a circle is damage, and isn't followed" {
+  var store = small_store(2m)
+  _ = store.add("tern", List.filled_by(6, time => at(time, 0, 0)))
+  (page, second) = store.leaf_for(0, minute(3))
+  store.commit()
+
+  var pages = pager.open("store", :writing)
+  pages.store(page, Leaf { ..second, previous: page })
+  pages.commit()
+
+  store = flight_store.open("store", :reading)
+  var cursor = Cursor(store, 0, minute(3))
+  expect cursor.step_back(store) fails pager.Damaged {
+    problem: "it's out of order in its chain",
+    ..,
+  }
 }
