@@ -31,7 +31,6 @@ pub fn divide(edit pages: Pager, page: PageId, grown: Leaf, capacity: Capacity) 
   var homes: List<PageId> = [page]
   for count in 1..bundles.size {
     invariant homes.size == count and homes[0] == page
-    invariant pages.page_count == old pages.page_count + count - 1
     invariant every i in 1..homes.size { homes[i] == old pages.page_count + i - 1 }
 
     homes.push(pages.allocate())

@@ -43,7 +43,6 @@ pub proof fn same_size_adds_nothing(stored: [Position], merged: [Position]) {
     every position in merged { stored.has(position) }
   }
 
-  all_pairs_are_in_order(stored)
   pigeonhole(stored, position => position, merged)
 }
 

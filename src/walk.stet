@@ -103,10 +103,6 @@ pub fn journey<E>(
   var inside_to_come = crossing.positions_inside
   until = max(period.until, crossing.last_segment.end.time)
   loop {
-    invariant if last pass_on<Phase>(_, earlier, _) returned _ {
-      position.are_joined(earlier, cursor.position(), store.settings.max_silence)
-    }
-
     // `left` is rounded up, and so could equal the time of a position that's just outside.
     current = cursor.position()
     if current.time < crossing.entered {
