@@ -80,6 +80,15 @@ fn add(folder: Path, file: Path?) {
   claim before flight_store.Store.add(_, _, _) { flight_store.Store.commit never called }
   claim before Console.print(_) { flight_store.Store.commit returned _ }
 
+  // That commit has every bird's rows.
+  claim before flight_store.Store.commit(_) {
+    last batch.read returned rows and every name, positions in rows.by_bird {
+      flight_store.Store.add(_, name, positions) returned _
+    }
+  }
+
+  claim if succeeds { flight_store.Store.commit returned _ }
+
   // The input is read before the store is locked, so that a slow pipe holds nobody up.
   batch.Batch { by_bird, size } = batch.read(io.reader_or_stdin(file))
   var store = flight_store.open(folder, :writing), added = 0

@@ -122,6 +122,7 @@ fn Pager.load_version<T: Bytes<Anywhere> + Owned>(self, page: PageId, expected: 
 
 pub fn Pager.store<T: Bytes<Anywhere>>(edit self, page: PageId, value: T) {
   require page < @page_count
+  claim @changed.get(page) is some(stored) and @ledger.checksum_of(page) == stored_checksum(stored)
 
   image = encode(page, value)
   @ledger.record(page, stored_checksum(image))
