@@ -51,8 +51,8 @@ A store is one file of checksummed 4 KiB pages, with an undo journal beside it d
 (`pager`). A ledger that starts in the header has each page's latest checksum, so that an out-of-date
 page is noticed (`ledger`). Each command reads the ledger, which takes one page in 640.
 
-Each leaf page bundles up to 212 consecutive positions of one bird, and links to its
-neighbors in time (`leaf`, `flight_store`). An R-tree indexes the leaves' bounds in space and time
+Each leaf page bundles up to 212 consecutive positions of one bird, and links to its neighbors in
+time (`leaf`, `chain`, `flight_store`). An R-tree indexes the leaves' bounds in space and time
 (`spatial`), and a B+ tree finds the leaf for a bird and a time (`directory`). A search clips each
 segment of the leaves that it reaches (`search`, `clip`), and a journey follows the links (`walk`).
 
@@ -61,22 +61,65 @@ On one machine, ten million positions of 1,000 birds took 3.5 s and 250 MB of me
 
 ## What's proved
 
-- Merging positions into a leaf leaves each exactly once and in time order, and is refused only for
-  two places at one time. Splitting a leaf keeps the same positions in the same order. Choosing the
-  leaf and linking the chain are only tested.
+Each proof is about one operation, and the pages that it reads and stores. None is about a whole store
+over its life. That a page reads back as it was stored, and that a valid command succeeds, are only
+tested.
+
+**Each position once, in time order**
+- When `add` succeeds, each position that it read was already in one of its bird's leaves, or has been
+  saved in one. That leaf keeps its other positions, gains only the batch's, has each once and in order,
+  and still ends before the next leaf begins. A merge is refused only for two places at one time.
+- A leaf that outgrows its page is cut into leaves with the same positions in the same order. They're
+  all stored, and linked both ways in its place. The spatial tree changes no leaf's positions or its
+  links in the chain.
+- Finding a bird by its name, and a leaf in the directory, are only tested. That the leaf is the right
+  one for the bird and the time is checked on every `add`.
+
+**All of a batch or none**
+- A batch has one commit, and is acknowledged only after that succeeds. A refused one isn't committed.
+- A commit writes no page until it has saved a journal with the old contents of the pages that will
+  change. It succeeds only once every change is written and synced, and the journal is then removed.
+- No page is read until the lock is taken and a journal has been looked for. If there's one, a reader
+  takes its pages and writes nothing, and a writer first rolls it back. That removes the journal only
+  after the file has the journal's size and pages, and has been synced.
+- Only creating a store, opening it and committing can write to files.
+- That this order survives a crash, and that a saved journal reads back, are only tested.
+
+**Every crossing, and no other**
 - For one segment, a search finds exactly the points that are inside the area and the period, with no
-  rounding, on either side of the antimeridian. The bounds that are computed for a leaf or a node never
-  hide such a point. Keeping the tree up to date, searching it, and turning those points into crossings
-  with times are only tested.
-- A segment joins two positions exactly when the silence between them is within the limit that it's
-  given. That tracks and journeys break at the same silences is only tested.
-- A commit writes no page until it has saved its journal, and removes the journal only after a
-  successful sync. What the journal holds, and recovering from it, are only tested.
+  rounding, on either side of the antimeridian. Their times are then rounded up to a microsecond.
+- A leaf is filed under bounds that contain all of its segments, including the one to the next leaf,
+  and the bounds that are computed for a node contain its children's.
+- A search passes over no node or leaf whose bounds contain a flight through the region, as long as
+  those above it contain it too. It tries every segment of each leaf that it reaches.
+- Each part of a segment that's inside either begins a crossing, or lengthens that bird's last one if it
+  starts at the position where that one's last segment ends.
+- Keeping the tree's bounds up to date, taking a bird's segments in time order, and returning the
+  crossings in order are only tested.
 
-## What's only tested or checked
+**No joining across a silence**
+- A segment joins two consecutive positions exactly when the silence between them is within the limit,
+  and a search uses the store's own limit.
+- `track` begins a new journey exactly when a position isn't within that limit of the one before.
+- `journeys` never follows a position with one that's more than that limit later, in one journey.
+- Which positions those two commands select, and their phases, are only tested.
 
-- Chains, both trees and crossings are compared with plain models, on generated input.
+## What's checked as it runs
+
+- Each page that's read has to match its own checksum, and the ledger's if that has one. It's proved
+  that loading a page makes both checks, and that storing one updates the ledger. Saving the ledger and
+  reading it back are only tested. NOTES.md says what a ledger can't notice.
+- The time order within and between leaves is checked as they're read, and so is the journal's checksum.
+- Only `check` finds damage in pages that a command doesn't read, or compares every link and bound
+  with the chains.
+
+## What's tested
+
+- Chains, both trees and the ledger are compared with plain models, on generated input. So is the whole
+  output of `track`, `crossings` and `journeys`, with and without each of their options.
 - A batch is all there or not there at all after simulated kills, power cuts and disk failures, and
-  after real kills. Commands that run at once act as if they took turns.
-- Reading CSV, printing answers, and how few pages a query reads are tested by examples.
-- Each page's checksum, and the time order within and between leaves, are checked as they're read.
+  after real kills that have to land in the middle of a commit. Commands that run at once act as if they
+  took turns.
+- With each page of a small store put back in turn as it was before a batch, `check` reports damage, and
+  a query either gives the right answer or stops.
+- Reading CSV, and how few pages a query reads once the store is open, are tested by examples.
