@@ -192,3 +192,30 @@ test "new pages don't adopt a journal that's lying around" {
   save_journal("store", Journal { page_count: 3, originals: Map() })
   expect create("store", Note { text: "" }) fails io.Error { reason: :exists, .. }
 }
+
+// Cuts the power later and later in a commit, until that leaves a journal behind, and returns it.
+fn journal_of_interrupted(text: Str) -> List<u8> {
+  _ = open("store", :writing)
+  var changes = 0
+  while not io.exists("store/journal") {
+    Disk.power_loss_after = changes
+    write_notes(text) catch _ {}
+    Disk.restart(0)
+    changes += 1
+  }
+
+  io.read("store/journal")
+}
+
+// That's what a backup holds, if it was first taken after a crash and has since been refreshed.
+test "a journal from before some later commits doesn't undo them" {
+  create_old_notes()
+  journal = journal_of_interrupted("new")
+  write_notes("new")
+  write_notes("newer")
+  latest = io.read("store/pages")
+
+  io.save("store/journal", journal)
+  expect open("store", each(Access.all)) fails _
+  expect io.read("store/pages") == latest
+}
