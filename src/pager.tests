@@ -219,3 +219,37 @@ test "a journal from before some later commits doesn't undo them" {
   expect open("store", each(Access.all)) fails _
   expect io.read("store/pages") == latest
 }
+
+type Word = yes | no
+data Attempt { text: Word, is_interrupted: Bool }
+
+// There are only two texts, so that an interrupted commit is often sent again just as it was.
+test "no interrupted commit's journal changes what any finished version holds" (
+  attempts: [Attempt; 5],
+  access: Access,
+) {
+  create_old_notes()
+  var versions: List<(List<u8>, List<Text>)> = [(io.read("store/pages"), read_notes())]
+  var journals = List<List<u8>>()
+  for attempt in attempts {
+    if attempt.is_interrupted {
+      journals.push(journal_of_interrupted(attempt.text.name))
+    } else {
+      write_notes(attempt.text.name)
+      versions.push((io.read("store/pages"), read_notes()))
+    }
+  }
+
+  for (pages, notes) in versions {
+    for journal in journals {
+      io.save("store/pages", pages)
+      io.save("store/journal", journal)
+      var is_refused = false
+      _ = open("store", access) catch _ { is_refused = true }
+      if is_refused { io.remove("store/journal") }
+
+      expect read_notes() == notes
+      expect io.read("store/pages") == pages
+    }
+  }
+}
