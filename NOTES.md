@@ -43,6 +43,10 @@
   Nothing repairs a damaged store.
 - A page is out of date if it isn't the version that the header's ledger lists. If the header goes back
   along with every page that a command reads, as in a restored backup, the answer is that older store's.
+- A journal that was made for another version of the pages, as after copying a backup over a store,
+  stops every command with exit code 4 and changes nothing. Removing it makes those pages usable. A
+  journal that an earlier build left is rolled back without that check.
 - A store from before the ledger still works, and each page joins the ledger when it's next written.
   Until then, only `check` can be relied on to find it out of date, and only if another page disagrees
-  with it. Builds from before the ledger can't read a store that has one.
+  with it.
+- Earlier builds can't read a store that this one has written to.

@@ -164,6 +164,10 @@ fn main() -> u8 {
       io.Error(error) => complain(:file, error.unquoted())
       pager.Damaged(damage) => complain(:damage, "page {damage.page} is damaged: {damage.problem}")
       pager.DamagedJournal(_) => complain(:damage, "the journal is damaged")
+      pager.ForeignJournal(_) => complain(
+        :damage,
+        "the journal was made for other pages. If you copied these pages here, remove the journal",
+      )
     }
   }
 

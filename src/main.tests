@@ -1,6 +1,7 @@
 // These tests run the real main on a simulated machine.
 import server/scenarios {
-  CommandResult, check_all_or_nothing, check_concurrent, read_file_bytes, run_command, write_file,
+  CommandResult, check_all_or_nothing, check_concurrent, read_file_bytes, remove_file, run_command,
+  set_disk_fault, write_file,
 }
 import ./model { Question, Sighting }
 import ./samples { minute }
@@ -381,5 +382,28 @@ test "a reach or a period far beyond the data changes no journey" with scenarios
     expect output("{search} --before 2000000h --after 2000000h") == output(search)
     expect output("{search} --since 0000-01-01T00:00:00Z --until 9999-12-31T23:59:59Z")
       == output(search)
+  })
+}
+
+test "pages that are restored beside a later journal work once it's removed" with scenarios {
+  with_store(() => {
+    (backup, answer) = (saved_pages(), output("track db stork"))
+    _ = output("add db late.csv")
+
+    // The folder and the journal are synced, and then the disk fails.
+    set_disk_fault(:error_after(3))
+    expect run_command("add db mixed.csv").exit_code == 3
+    set_disk_fault(:ok)
+
+    write_file("db/pages", backup)
+    for command in ["track db stork", "add db late.csv"] {
+      expect run_command(command) == failure(
+        4,
+        "the journal was made for other pages. If you copied these pages here, remove the journal",
+      )
+    }
+
+    remove_file("db/journal")
+    expect output("track db stork") == answer
   })
 }

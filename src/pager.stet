@@ -21,13 +21,23 @@ const header_page = 0
 // This page has the value that was given to `create`.
 pub const root_page = 1
 
-// The count is saved so that a file that has lost its end is noticed.
-data Header is Bytes { page_count: Size, first_sheet: Sheet = Sheet {} }
+// The count is saved so that a file that has lost its end is noticed. The stamp is drawn at random,
+// so that two tries at the same commit don't write the same header.
+data Header is Bytes { page_count: Size, first_sheet: Sheet = Sheet {}, stamp: u32 = 0 }
 
-// What the file held before a commit began.
-data Journal is Bytes { page_count: Size, originals: Map<PageId, List<u8>> }
+// What the file held before a commit began, and the checksum of the header that the commit writes.
+// Earlier builds didn't save that.
+data Journal is Bytes {
+  page_count: Size,
+  originals: Map<PageId, List<u8>>,
+  new_header: u32? = none,
+}
 
 pub data DamagedJournal {}
+
+// The pages have been replaced since this journal was saved, as by a copy from a backup.
+pub data ForeignJournal {}
+
 pub data Damaged { page: PageId, problem: Text }
 
 pub type Access = reading | writing
@@ -60,12 +70,19 @@ pub fn open(folder: Path, access: Access) -> Pager {
   // It takes the lock first, and a writer shares that with nobody.
   claim before read_journal(_) { io.lock(shared: access is :reading) returned _ }
 
-  // No page is read until a journal has been looked for, and a writer has rolled back any it found.
-  claim before read_image(_, _) {
+  // No page is used until a journal has been looked for, and a writer has rolled back any it found.
+  claim before read_image(_, _) { read_journal(folder) returned _ }
+  claim before Pager.load_version(_, _, _) {
     last read_journal(folder) returned found
       and (access is :reading
         or found is not some(journal)
         or any Pager.roll_back(_, undone) returned _ { identical(undone, journal) })
+  }
+
+  // A journal is only rolled back, or read in place of the file, if it fits the file's header.
+  claim before Pager.roll_back(_, undone) { is_matched(undone) }
+  claim if succeeds {
+    last read_journal returned found and (found is not some(journal) or is_matched(journal))
   }
 
   // A writer first makes the journal's presence or absence durable.
@@ -90,10 +107,12 @@ pub fn open(folder: Path, access: Access) -> Pager {
   if access is :writing { io.sync(folder) }
 
   var pager = Pager { folder, file, lock }
-  match (read_journal(folder), access) {
-    (some(journal), :reading) => pager.changed = journal.originals
-    (some(journal), :writing) => pager.roll_back(journal)
-    (none, _) => {}
+  if read_journal(folder) is some(journal) {
+    if not journal.fits(read_image(pager.file, header_page)) { fail ForeignJournal {} }
+    match access {
+      :reading => pager.changed = journal.originals
+      :writing => pager.roll_back(journal)
+    }
   }
 
   header = pager.load<Header>(header_page)
@@ -170,7 +189,8 @@ fn Pager.write_changes(self, saved_count: Size) {
   claim if succeeds { write_images never failed and Pager.roll_back never called }
   claim if succeeds { io.remove(durable: true) returned _ }
 
-  var journal = Journal { page_count: saved_count, originals: Map() }
+  new_header = stored_checksum(@changed[header_page])
+  var journal = Journal { page_count: saved_count, originals: Map(), new_header }
   for page, _ in @changed {
     if page < saved_count { journal.originals[page] = read_image(@file, page) }
   }
@@ -194,7 +214,8 @@ fn Pager.store_header(edit self) {
     Link { page, checksum: stored_checksum(@changed[page]) }
   })
 
-  @changed[header_page] = encode(header_page, Header { page_count: @page_count, first_sheet })
+  header = Header { page_count: @page_count, first_sheet, stamp: u32(Random.below(1 << 32)) }
+  @changed[header_page] = encode(header_page, header)
 }
 
 fn Pager.roll_back(self, journal: Journal) {
@@ -235,6 +256,21 @@ fn read_journal(folder: Path) -> Journal? {
 
   journal = bytes.try_decode<Journal>(saved[4..]) else fail DamagedJournal {}
   journal
+}
+
+// A commit or its rollback leaves the header as it was, as the commit wrote it, or torn. Any other
+// header belongs to a version of the file that this journal knows nothing about.
+fn Journal.fits(self, header: [u8]) -> Bool {
+  new_header = @new_header else return true
+  found = stored_checksum(header)
+  is_torn = found != checksum(header_page, header[..max_value_size])
+  is_torn or found == new_header or found == stored_checksum(@originals[header_page])
+}
+
+spec fn is_matched(journal: Journal) -> Bool {
+  any Journal.fits(tried, header) returned true {
+    identical(tried, journal) and read_image(page: header_page) returned header
+  }
 }
 
 spec fn are_written(images: Map<PageId, List<u8>>) -> Bool {

@@ -111,7 +111,7 @@ test "the largest header fits in a page" {
     children: Map.of_pairs(List.filled_by(ledger.fanout, index => (Size((1 << 56) - index), link))),
   }
 
-  header = Header { page_count: 1 << 56, first_sheet }
+  header = Header { page_count: 1 << 56, first_sheet, stamp: u32.max_value() }
   expect decode<Header>(header_page, encode(header_page, header), none) == header
 }
 
@@ -212,12 +212,24 @@ test "a journal from before some later commits doesn't undo them" {
   create_old_notes()
   journal = journal_of_interrupted("new")
   write_notes("new")
-  write_notes("newer")
+  if each(false, true) { write_notes("newer") }
   latest = io.read("store/pages")
 
   io.save("store/journal", journal)
-  expect open("store", each(Access.all)) fails _
+  expect open("store", each(Access.all)) fails ForeignJournal {}
   expect io.read("store/pages") == latest
+}
+
+// Generated draws are often equal, which two real stamps are only once in four billion tries.
+shared type DistinctDraws { count: Size = 0 }
+
+DistinctDraws is Random {
+  fn below(edit self, n: Int) -> Int {
+    @count += 1
+    @count % max(n, 1)
+  }
+
+  fn bytes(edit self, n: Int) -> List<u8> { List.filled_by(n, _ => u8(@below(256))) }
 }
 
 type Word = yes | no
@@ -227,7 +239,7 @@ data Attempt { text: Word, is_interrupted: Bool }
 test "no interrupted commit's journal changes what any finished version holds" (
   attempts: [Attempt; 5],
   access: Access,
-) {
+) with Random = DistinctDraws {} {
   create_old_notes()
   var versions: List<(List<u8>, List<Text>)> = [(io.read("store/pages"), read_notes())]
   var journals = List<List<u8>>()
@@ -245,11 +257,47 @@ test "no interrupted commit's journal changes what any finished version holds" (
       io.save("store/pages", pages)
       io.save("store/journal", journal)
       var is_refused = false
-      _ = open("store", access) catch _ { is_refused = true }
+      _ = open("store", access) catch ForeignJournal(_) { is_refused = true }
       if is_refused { io.remove("store/journal") }
 
       expect read_notes() == notes
       expect io.read("store/pages") == pages
     }
   }
+}
+
+test "a journal is used whether the header is old, new or torn" {
+  create_old_notes()
+  original = io.read("store/pages")
+
+  // The commit writes everything, but its journal stays.
+  var pager = open("store", :writing)
+  pager.store(root_page, Note { text: "new" })
+  Fs.remove.answer_next(:failed(:denied))
+  expect pager.commit() fails io.Error { .. }
+
+  written = io.read("store/pages")
+  cut = each(0, 512, page_size)
+  io.save("store/pages", original[..cut] + written[cut..])
+  expect read_notes() == before
+
+  _ = open("store", :writing)
+  expect io.read("store/pages") == original
+}
+
+data JournalWithoutHeader is Bytes { page_count: Size, originals: Map<PageId, List<u8>> }
+
+test "an earlier build's journal is still rolled back" {
+  create_old_notes()
+  original = io.read("store/pages")
+  write_notes("new")
+  var originals = Map<PageId, List<u8>>()
+  originals[header_page] = original[..page_size]
+  originals[root_page] = original[page_size..2 * page_size]
+  contents = bytes.encode(JournalWithoutHeader { page_count: 3, originals })
+  io.save("store/journal", concat([crc.crc32c(0, contents).le_bytes(), contents]))
+  expect read_notes() == before
+
+  _ = open("store", :writing)
+  expect io.read("store/pages") == original
 }
