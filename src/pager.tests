@@ -1,4 +1,5 @@
 import system { FakeDisk }
+import tasks
 
 with Fs, Disk, FileInfo, FileControl = FakeDisk.new()
 
@@ -300,4 +301,31 @@ test "an earlier build's journal is still rolled back" {
 
   _ = open("store", :writing)
   expect io.read("store/pages") == original
+}
+
+// Opens the file again and again until `end`, and keeps it open for `hold` each time.
+fn keep_opening(access: Access, hold: Duration, end: MonotonicTime) {
+  while Clock.monotonic() < end {
+    _pager = open("store", access)
+    _ = tasks.sleep(hold)
+  }
+}
+
+fn time_to_open(access: Access) -> Duration {
+  start = Clock.monotonic()
+  _pager = open("store", access)
+  Clock.monotonic() - start
+}
+
+test "a writer gets its turn between readers that overlap" {
+  create_old_notes()
+  end = Clock.monotonic() + 5s
+  _ = tasks.all(
+    () => {
+      _ = tasks.sleep(50ms)
+      expect time_to_open(:writing) < 1s
+    },
+    () => keep_opening(:reading, 200ms, end),
+    () => keep_opening(:reading, 330ms, end),
+  )
 }
