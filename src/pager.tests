@@ -329,3 +329,22 @@ test "a writer gets its turn between readers that overlap" {
     () => keep_opening(:reading, 330ms, end),
   )
 }
+
+type Millis = Int where 20 <= it <= 500
+
+test "whoever comes waits only for the readers that were there first" (
+  holds: [Millis; 4],
+  arrival: Millis,
+  access: Access,
+) {
+  create_old_notes()
+  end = Clock.monotonic() + 2s
+  longest = 1ms * (holds.max() else never)
+  _ = tasks.all(
+    () => {
+      _ = tasks.sleep(1ms * arrival)
+      expect time_to_open(access) <= longest + 20ms
+    },
+    () => tasks.map(holds, hold => keep_opening(:reading, 1ms * hold, end)),
+  )
+}
