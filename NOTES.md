@@ -37,7 +37,8 @@
 - However short `--before` and `--after` are, a journey has both ends of each segment that crosses the
   area. Its phase `inside` marks only the positions of that one crossing.
 - A batch is held in memory until it's committed, and each bird takes at least one page.
-- Queries run side by side and never write. `add` waits for them, and they wait for it.
+- Queries run side by side and never write. `add` waits for them, and they wait for it. A waiting `add`
+  holds new queries back for up to 10 seconds, and after that waits for a moment when none is running.
 - `init` never replaces a store, and a store's settings can't be changed.
 - A query that meets a damaged page stops there, so the rows that it has printed may be incomplete.
   Nothing repairs a damaged store.

@@ -138,7 +138,8 @@ test "rows without a header are refused, but an empty batch isn't" with scenario
 test "mistaken commands are refused" with scenarios {
   with_store(() => {
     expect run_command("track db dodo") == failure(1, "there's no bird named dodo")
-    expect run_command("add nowhere late.csv") == failure(3, "nowhere/: no such file or folder")
+    expect run_command("add nowhere late.csv")
+      == failure(3, "nowhere/pages: no such file or folder")
     expect run_command("init db").exit_code == 3
     expect run_command("init other --max-silence 0s").exit_code == 2
     expect run_command(

@@ -90,17 +90,22 @@ pub fn open(folder: Path, access: Access) -> Pager {
 
   // A reader changes nothing, and sees the journal's pages in place of the file's.
   claim if access is :reading { Pager.roll_back never called }
-  claim never uses files except [files.read, io.lock, io.open_to_write, io.sync, Pager.roll_back]
+  claim never uses files except [
+    files.read,
+    io.lock,
+    io.File.lock,
+    io.File.unlock,
+    io.open_to_write,
+    io.sync,
+    Pager.roll_back,
+  ]
   claim if succeeds and access is :reading {
     last read_journal returned found
       and (found is not some(journal) or identical(result.changed, journal.originals))
   }
 
-  lock = io.lock("{folder}/", shared: access is :reading)
-  file = match access {
-    :reading => io.open("{folder}/pages")
-    :writing => io.open_to_write("{folder}/pages", create: false)
-  }
+  lock = take_turn(folder, access)
+  file = open_file(folder, access)
 
   // A killed writer may have saved or removed its journal without making that durable. A power cut
   // mustn't reverse it once this writer has relied on it.
@@ -125,6 +130,29 @@ pub fn open(folder: Path, access: Access) -> Pager {
   saved.load_sheets(link => pager.load_version<Sheet>(link.page, link.checksum))
   pager.ledger = saved
   pager
+}
+
+// A waiting writer keeps new readers out for this long. It can't be forever, since a reader that's
+// already in may be waiting for one of them, as in a pipeline of queries.
+const right_of_way = 10s
+
+// The folder's lock alone would let overlapping readers keep a writer out for good. So whoever is
+// waiting for it holds the file's lock, which those who come later have to get first.
+fn take_turn(folder: Path, access: Access) -> io.Lock {
+  is_shared = access is :reading
+  door = open_file(folder, access)
+  door.lock(shared: is_shared)
+  io.lock("{folder}/", right_of_way, shared: is_shared) catch io.Error { reason: :busy, .. } {
+    door.unlock()
+    io.lock("{folder}/", shared: is_shared)
+  }
+}
+
+fn open_file(folder: Path, access: Access) -> io.File {
+  match access {
+    :reading => io.open("{folder}/pages")
+    :writing => io.open_to_write("{folder}/pages", create: false)
+  }
 }
 
 pub fn Pager.load<T: Bytes<Anywhere> + Owned>(self, page: PageId) -> T {

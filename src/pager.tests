@@ -1,3 +1,4 @@
+import sim
 import system { FakeDisk }
 import tasks
 
@@ -347,4 +348,23 @@ test "whoever comes waits only for the readers that were there first" (
     },
     () => tasks.map(holds, hold => keep_opening(:reading, 1ms * hold, end)),
   )
+}
+
+test "a reader that needs another reader isn't stuck behind a waiting writer" {
+  sim.set_max_delay(0ms)
+  create_old_notes()
+  _ = tasks.all(
+    () => {
+      _outer = open("store", :reading)
+      _ = tasks.sleep(1s)
+      expect time_to_open(:reading) <= right_of_way
+      expect time_to_open(:reading) == 0s
+    },
+    () => {
+      _ = tasks.sleep(10ms)
+      write_notes("new")
+    },
+  )
+
+  expect read_notes() == after
 }
