@@ -1,0 +1,60 @@
+import system { FakeDisk }
+import ./samples { at }
+
+with Fs, Disk, FileInfo, FileControl = FakeDisk.new()
+
+fn read_text(text: Str) -> Batch {
+  io.save("batch.csv", text)
+  read(io.reader("batch.csv"))
+}
+
+table Gap | text: Str {
+  nothing | ""
+  space   | " "
+  tab     | " \t"
+}
+
+// One way to write a cell.
+data Style { before: Gap, after: Gap, is_quoted: Bool }
+
+fn Style.write(self, text: Str) -> Text {
+  quote = if @is_quoted { "\"" } else { "" }
+  "{@before.text}{quote}{text}{quote}{@after.text}"
+}
+
+// The columns are put in the order of their places.
+data Column { place: u8, heading: Style, cell: Style }
+
+table Extra | heading: Str {
+  unnamed   | ""
+  note      | "note"
+  latitude  | "latitude"
+}
+
+const wanted: List<(Text, Text)> = [
+  ("bird", "arctic tern"),
+  ("time", "1970-01-01T00:05:00Z"),
+  ("lat", "1"),
+  ("lon", "2"),
+]
+
+test "a row means the same however its columns are ordered, spaced, quoted or added to" (
+  own: [Column; 4],
+  extras: List<(Column, Extra)>,
+) {
+  var columns = List<(u8, Text, Text)>()
+  for index, column in own {
+    (heading, cell) = wanted[index]
+    columns.push((column.place, column.heading.write(heading), column.cell.write(cell)))
+  }
+
+  for (column, extra) in extras {
+    columns.push((column.place, column.heading.write(extra.heading), column.cell.write("9")))
+  }
+
+  columns.sort_by(column => column.0)
+  (header, row) = (columns.map(column => column.1), columns.map(column => column.2))
+  batch = read_text("{header.join(",")}\n{row.join(",")}\n")
+  expect batch.size == 1
+  expect batch.by_bird.get("arctic tern") == [at(5, 1, 2)]
+}
