@@ -26,6 +26,7 @@
 - Coordinates are rounded to seven decimal places, and times are cut to a microsecond, before they're
   compared with what's stored. A time needs its offset from UTC, and is printed in UTC.
 - A batch's columns are found by name, other columns are ignored, and spaces around a cell are dropped.
+  A header that has `bird`, `time`, `lat` or `lon` twice is refused.
 - A bird's name is any printable text, and is compared byte for byte.
 - Between exactly opposite longitudes, a bird goes the way that doesn't cross the antimeridian.
 - A search takes longitudes 180 and -180 for one place, but `add` doesn't take one as a repeat of the

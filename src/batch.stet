@@ -10,47 +10,68 @@ pub data Batch { by_bird: Map<BirdName, List<Position>> = Map(), size: Size = 0 
 
 pub data InvalidRow { line: Int, problem: Text }
 
+// Where each of these is in a row.
+data Columns { bird: Size, time: Size, lat: Size, lon: Size }
+
 // The columns bird, time, lat and lon may be in any order, and others are ignored.
 pub fn read(take input: io.Reader) -> Batch {
-  var batch = Batch {}, rows = csv.named_line_reader(',')
-  rows.max_row_bytes = system.no_limit
-  var line = List<u8>()
+  var rows = csv.named_line_reader_with(csv.Options {
+    leniency: csv.Leniency { trim_around_quotes: true },
+    // `find_column` refuses what matters.
+    header_rules: csv.HeaderRules { duplicate_names: :first },
+    max_row_bytes: system.no_limit,
+  })
+
+  var batch = Batch {}, columns: Columns? = none, line = List<u8>()
   input.each_line(text => {
     line.clear()
     line.extend(text)
     line.push('\n')
     outcome = rows.add_line(line)
-    batch.accept(outcome, rows)
+    if columns is none and not rows.names.is_empty() { columns = find_columns(rows) }
+    batch.accept(outcome, rows, columns)
   })
 
   ending = rows.end()
-  batch.accept(ending, rows)
-
-  // A lone row without a header would otherwise be taken for the header of an empty batch.
-  if batch.size == 0 and not rows.names.is_empty() {
-    for column in ["bird", "time", "lat", "lon"] {
-      if not rows.names.has(column) { fail missing_column(column) }
-    }
-  }
-
+  batch.accept(ending, rows, columns)
   batch
 }
 
-fn Batch.accept(edit self, outcome: csv.LineResult, rows: csv.LineReader) {
-  match outcome {
-    :need_input => {}
-    :invalid(reason) => fail InvalidRow { line: rows.error_line(), problem: "{reason.message()}" }
-    :row => @add_row(rows)
+fn find_columns(header: csv.LineReader) -> Columns {
+  Columns {
+    bird: find_column(header, "bird"),
+    time: find_column(header, "time"),
+    lat: find_column(header, "lat"),
+    lon: find_column(header, "lon"),
   }
 }
 
-fn Batch.add_row(edit self, row: csv.LineReader) {
-  name = cell(row, "bird")
+fn find_column(header: csv.LineReader, name: Str) -> Size {
+  if header.names.count(heading => heading.trim() == name) > 1 {
+    fail invalid(header, "the header has more than one column named {name}")
+  }
+
+  header.names.find_where(heading => heading.trim() == name)
+    else fail invalid(header, "the header has no column named {name}")
+}
+
+fn Batch.accept(edit self, outcome: csv.LineResult, rows: csv.LineReader, columns: Columns?) {
+  match outcome {
+    :need_input => {}
+    :invalid(reason) => fail InvalidRow { line: rows.error_line(), problem: "{reason.message()}" }
+    :row => @add_row(rows, columns else panic("the header comes before any row"))
+  }
+}
+
+fn Batch.add_row(edit self, row: csv.LineReader, columns: Columns) {
+  name = cell(row, columns.bird)
   position = Position {
-    time: time.parse(cell(row, "time"))
+    time: time.parse(cell(row, columns.time))
       else fail invalid(row, "time must be like 2026-04-01T06:00:00Z"),
-    lat: parse_latitude(cell(row, "lat")) else fail invalid(row, "lat must be from -90 to 90"),
-    lon: parse_longitude(cell(row, "lon")) else fail invalid(row, "lon must be from -180 to 180"),
+    lat: parse_latitude(cell(row, columns.lat))
+      else fail invalid(row, "lat must be from -90 to 90"),
+    lon: parse_longitude(cell(row, columns.lon))
+      else fail invalid(row, "lon must be from -180 to 180"),
   }
 
   if edit @by_bird.get(name) is some(positions) {
@@ -64,17 +85,12 @@ fn Batch.add_row(edit self, row: csv.LineReader) {
   @size += 1
 }
 
-fn cell(row: csv.LineReader, column: Str) -> Str {
+fn cell(row: csv.LineReader, column: Size) -> Str {
   from row
 
-  text = row.get(column) else fail missing_column(column)
-  text.trim()
+  row.row[column].trim()
 }
 
 fn invalid(row: csv.LineReader, problem: Str) -> InvalidRow {
   InvalidRow { line: row.line, problem }
-}
-
-fn missing_column(column: Str) -> InvalidRow {
-  InvalidRow { line: 1, problem: "the header has no column named {column}" }
 }

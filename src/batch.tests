@@ -58,3 +58,10 @@ test "a row means the same however its columns are ordered, spaced, quoted or ad
   expect batch.size == 1
   expect batch.by_bird.get("arctic tern") == [at(5, 1, 2)]
 }
+
+test "a header that has one of the four columns twice is refused" {
+  expect read_text("\nbird,time,lat,lon,{each("lat", " lat")}\n") fails InvalidRow {
+    line: 2,
+    problem: "the header has more than one column named lat",
+  }
+}
