@@ -11,6 +11,15 @@
   engine can't tell which is right. Nothing corrects or deletes a stored position.
 - **Where does a journey end?** At a silence that's too long. The journey after a crossing stops
   there, and `track` shows what came later.
+- **Must a batch end with a line break?** It needn't, as in any CSV. So a file that's cut short inside
+  its last number, at `-6` of `-6.53`, stores a wrong position for good, and the whole file is then
+  refused as a conflict. Requiring the line break would catch that, but refuse some valid files.
+- **May a store be copied while `add` runs?** No, and README.md has a safe way. Such a copy may be
+  damaged, or may keep that commit's journal. If it's refreshed before another commit, it looks just like
+  a store that was killed, and silently lacks that one batch.
+- **Should a query whose output isn't being read hold up `add`?** It does, as under `less`, and a script
+  that runs `add` before it has read a long answer waits forever. The alternative is to hold each whole
+  answer in memory.
 
 ## Rules that must always hold
 1. Each bird's chain holds every position that I added exactly once, in time order, however late or
@@ -24,7 +33,8 @@
 
 ## Other rules
 - Coordinates are rounded to seven decimal places, and times are cut to a microsecond, before they're
-  compared with what's stored. A time needs its offset from UTC, and is printed in UTC.
+  compared with what's stored. A time needs its offset from UTC, and is printed in UTC. A leap second
+  counts as the second after it.
 - A batch's columns are found by name, other columns are ignored, and spaces around a cell are dropped.
   A header that has `bird`, `time`, `lat` or `lon` twice is refused.
 - A bird's name is any printable text, and is compared byte for byte.

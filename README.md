@@ -43,7 +43,11 @@ stork,2,2026-04-03T09:00:00Z,43.2,-1.5
 | `check STORE` | Reads every page, and checks the chains and the trees against each other. |
 
 `track`, `crossings` and `journeys` take `--since` and `--until`. The exit code is 1 for a refused
-batch or an unknown bird, 2 for a wrong command line, 3 for a file error and 4 for a damaged store.
+batch or an unknown bird, 2 for a wrong command line, 3 for a file error and 4 for a damaged store. It's
+101 if `add` saved its batch but couldn't print that it had.
+
+To back a store up, copy it to a new folder while no `add` can run: `flock -s birds cp -r birds backup`.
+To restore it, replace the whole folder.
 
 ## How it works
 
@@ -56,14 +60,14 @@ time (`leaf`, `chain`, `flight_store`). An R-tree indexes the leaves' bounds in 
 (`spatial`), and a B+ tree finds the leaf for a bird and a time (`directory`). A search clips each
 segment of the leaves that it reaches (`search`, `clip`), and a journey follows the links (`walk`).
 
-On one machine, ten million positions of 1,000 birds took 3.5 s and 250 MB of memory to add, and
+On one machine, ten million positions of 1,000 birds took 5 s and 250 MB of memory to add, and
 208 MB on disk. After that, a small search, a late position or a whole track took 2 to 5 ms.
 
 ## What's proved
 
 Each proof is about one operation, and the pages that it reads and stores. None is about a whole store
 over its life. That a page reads back as it was stored, and that a valid command succeeds, are only
-tested.
+tested. So are reading a batch or an option, and printing an answer.
 
 **Each position once, in time order**
 - When `add` succeeds, each position that it read was already in one of its bird's leaves, or has been
@@ -79,11 +83,13 @@ tested.
 - A batch has one commit, and is acknowledged only after that succeeds. A refused one isn't committed.
 - A commit writes no page until it has saved a journal with the old contents of the pages that will
   change. It succeeds only once every change is written and synced, and the journal is then removed.
-- No page is read until the lock is taken and a journal has been looked for. If there's one, a reader
-  takes its pages and writes nothing, and a writer first rolls it back. That removes the journal only
-  after the file has the journal's size and pages, and has been synced.
+- No page is read until the lock is taken and a journal has been looked for. If there's one, it's first
+  compared with the file's header. A reader then takes its pages and writes nothing, and a writer rolls
+  it back. That removes the journal only after the file has the journal's size and pages, and has been
+  synced.
 - Only creating a store, opening it and committing can write to files.
-- That this order survives a crash, and that a saved journal reads back, are only tested.
+- That this order survives a crash, that a saved journal reads back, that the comparison tells which
+  journal belongs, and that the lock is held to the end, are only tested.
 
 **Every crossing, and no other**
 - For one segment, a search finds exactly the points that are inside the area and the period, with no
@@ -94,8 +100,8 @@ tested.
   those above it contain it too. It tries every segment of each leaf that it reaches.
 - Each part of a segment that's inside either begins a crossing, or lengthens that bird's last one if it
   starts at the position where that one's last segment ends.
-- Keeping the tree's bounds up to date, taking a bird's segments in time order, and returning the
-  crossings in order are only tested.
+- Keeping the tree's bounds up to date, taking each part of a bird's flight once and in time order, and
+  returning all of the crossings that were found, in order, are only tested.
 
 **No joining across a silence**
 - A segment joins two consecutive positions exactly when the silence between them is within the limit,
@@ -119,7 +125,9 @@ tested.
   output of `track`, `crossings` and `journeys`, with and without each of their options.
 - A batch is all there or not there at all after simulated kills, power cuts and disk failures, and
   after real kills that have to land in the middle of a commit. Commands that run at once act as if they
-  took turns.
+  took turns, and a writer gets its turn in a crowd of readers.
+- A journal from an interrupted commit, put beside any finished version of the pages, changes nothing.
 - With each page of a small store put back in turn as it was before a batch, `check` reports damage, and
   a query either gives the right answer or stops.
-- Reading CSV, and how few pages a query reads once the store is open, are tested by examples.
+- A CSV row is read the same under generated layouts. Refusing bad rows, and how few pages a query
+  reads once the store is open, are tested by examples.
