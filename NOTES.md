@@ -1,25 +1,9 @@
 # Notes
 
 ## Open questions about the spec
-- **How long is too long a silence?** Each store has its own limit, which is set when it's made and
-  is 6 hours by default. A silence of exactly the limit is still joined.
-- **What shape is an area?** A box of latitudes and longitudes, edges included. There are no polygons.
-- **How does a bird fly between two positions?** At a steady speed along a straight line in latitude
-  and longitude, the short way round the globe. That isn't a great circle, which matters for very
-  long segments and near the poles.
-- **What if a bird is reported in two places at one time?** The whole batch is refused, since the
-  engine can't tell which is right. Nothing corrects or deletes a stored position.
-- **Where does a journey end?** At a silence that's too long. The journey after a crossing stops
-  there, and `track` shows what came later.
 - **Must a batch end with a line break?** It needn't, as in any CSV. So a file that's cut short inside
   its last number, at `-6` of `-6.53`, stores a wrong position for good, and the whole file is then
   refused as a conflict. Requiring the line break would catch that, but refuse some valid files.
-- **May a store be copied while `add` runs?** No, and README.md has a safe way. Such a copy may be
-  damaged, or may keep that commit's journal. If it's refreshed before another commit, it looks just like
-  a store that was killed, and silently lacks that one batch.
-- **Should a query whose output isn't being read hold up `add`?** It does, as under `less`, and a script
-  that runs `add` before it has read a long answer waits forever. The alternative is to hold each whole
-  answer in memory.
 
 ## Rules that must always hold
 1. Each bird's chain holds every position that I added exactly once, in time order, however late or
@@ -32,11 +16,23 @@
 5. A damaged page is reported, and never used for an answer. That includes one that's out of date.
 
 ## Other rules
+- Each store has its own limit on a silence, which is set when it's made and is 6 hours by default. A
+  silence of exactly the limit is still joined.
+- An area is a box of latitudes and longitudes, edges included. There are no polygons.
+- Between two positions, a bird flies at a steady speed along a straight line in latitude and
+  longitude, the short way round the globe. That isn't a great circle, which matters for very long
+  segments and near the poles.
+- If a bird is reported in two places at one time, the whole batch is refused, since the engine can't
+  tell which is right. Nothing corrects or deletes a stored position.
+- A journey ends at a silence that's too long. The journey after a crossing stops there, and `track`
+  shows what came later.
 - Coordinates are rounded to seven decimal places, and times are cut to a microsecond, before they're
   compared with what's stored. A time needs its offset from UTC, and is printed in UTC. A leap second
   counts as the second after it.
-- A batch's columns are found by name, other columns are ignored, and spaces around a cell are dropped.
-  A header that has `bird`, `time`, `lat` or `lon` twice is refused.
+- A batch's columns are found by name. Other columns are ignored, and may share a name, but a header
+  that has `bird`, `time`, `lat` or `lon` twice is refused.
+- Spaces around an unquoted cell or heading are dropped, and so are those just inside its quotes. A
+  space outside the quotes, as in `1, "stork"`, refuses the batch with that line's number.
 - A bird's name is any printable text, and is compared byte for byte.
 - Between exactly opposite longitudes, a bird goes the way that doesn't cross the antimeridian.
 - A search takes longitudes 180 and -180 for one place, but `add` doesn't take one as a repeat of the
@@ -50,6 +46,11 @@
 - A batch is held in memory until it's committed, and each bird takes at least one page.
 - Queries run side by side and never write. `add` waits for them, and they wait for it. A waiting `add`
   holds new queries back for up to 10 seconds, and after that waits for a moment when none is running.
+- A query whose output isn't being read, as under `less`, holds up `add`. So a script that runs `add`
+  before it has read a long answer waits forever.
+- A store may not be copied while `add` runs, and README.md has a safe way. Such a copy may be damaged,
+  or may keep that commit's journal. If it's refreshed before another commit, it looks just like a store
+  that was killed, and silently lacks that one batch.
 - `init` never replaces a store, and a store's settings can't be changed.
 - A query that meets a damaged page stops there, so the rows that it has printed may be incomplete.
   Nothing repairs a damaged store.
