@@ -15,8 +15,8 @@ data Columns { bird: Size, time: Size, lat: Size, lon: Size }
 
 // The columns bird, time, lat and lon may be in any order, and others are ignored.
 pub fn read(take input: io.Reader) -> Batch {
+  // Any `leniency` here would make a bulk add about 45% slower, even one with no quotes.
   var rows = csv.named_line_reader_with(csv.Options {
-    leniency: csv.Leniency { trim_around_quotes: true },
     // `find_column` refuses what matters.
     header_rules: csv.HeaderRules { duplicate_names: :first },
     max_row_bytes: system.no_limit,

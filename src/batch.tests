@@ -14,12 +14,12 @@ table Gap | text: Str {
   tab     | " \t"
 }
 
-// One way to write a cell.
+// One way to write a cell. The gaps go inside any quotes.
 data Style { before: Gap, after: Gap, is_quoted: Bool }
 
 fn Style.write(self, text: Str) -> Text {
   quote = if @is_quoted { "\"" } else { "" }
-  "{@before.text}{quote}{text}{quote}{@after.text}"
+  "{quote}{@before.text}{text}{@after.text}{quote}"
 }
 
 // The columns are put in the order of their places.
@@ -57,6 +57,31 @@ test "a row means the same however its columns are ordered, spaced, quoted or ad
   batch = read_text("{header.join(",")}\n{row.join(",")}\n")
   expect batch.size == 1
   expect batch.by_bird.get("arctic tern") == [at(5, 1, 2)]
+}
+
+test "a space outside any cell's quotes is refused, with its line's number" {
+  var lines = [wanted.map(column => column.0), wanted.map(column => column.1)]
+  lines[0].push("note")
+  lines[1].push("ringed")
+
+  (line, column) = (each(0..2), each(0..5))
+  (before, after) = (each(Gap.all), each(Gap.all))
+  lines[line][column] = "{before.text}\"{lines[line][column]}\"{after.text}"
+  text = "{lines[0].join(",")}\n{lines[1].join(",")}\n"
+
+  if before is not :nothing {
+    expect read_text(text) fails InvalidRow {
+      line: line + 1,
+      problem: "an unquoted cell contains a quote",
+    }
+  } else if after is not :nothing {
+    expect read_text(text) fails InvalidRow {
+      line: line + 1,
+      problem: "there's text after a cell's closing quote",
+    }
+  } else {
+    expect read_text(text).by_bird.get("arctic tern") == [at(5, 1, 2)]
+  }
 }
 
 test "a header that has one of the four columns twice is refused" {

@@ -411,14 +411,24 @@ test "pages that are restored beside a later journal work once it's removed" wit
 
 table Layout     | header: Str                   | row: Str {
   spaced_names   | "bird, time, lat, lon "       | "tern, 2026-04-01T00:00:00Z, 1, 2 "
-  spaced_quotes  | "bird,time,lat,lon"           | ` "tern" , "2026-04-01T00:00:00Z",1,2`
+  spaced_quotes  | "bird,time,lat,lon"           | `" tern "," 2026-04-01T00:00:00Z",1,2`
   repeated_extra | "bird,time,lat,lon,note,note" | "tern,2026-04-01T00:00:00Z,1,2,a,b"
 }
 
-test "spaces around any cell are dropped, and other columns may share a name" with scenarios {
+test "spaces around a cell's text are dropped, and other columns may share a name" with scenarios {
   layout = each(Layout.all)
   with_store(() => {
     _ = output("add db", "{layout.header}\n{layout.row}\n")
     expect output("track db tern").lines()[1..] == ["tern,1,2026-04-01T00:00:00Z,1,2"]
+  })
+}
+
+test "a space outside a cell's quotes refuses the batch" with scenarios {
+  with_store(() => {
+    pages = saved_pages()
+    input = "time,lat,lon,bird\n2026-04-01T06:00:00Z,37.01,-6.91, \"stork\"\n"
+    expect run_command("add db", input: input)
+      == failure(1, "line 2: an unquoted cell contains a quote")
+    expect saved_pages() == pages
   })
 }
