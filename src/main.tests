@@ -432,3 +432,22 @@ test "a space outside a cell's quotes refuses the batch" with scenarios {
     expect saved_pages() == pages
   })
 }
+
+fn cut_short(line: Int) -> CommandResult {
+  failure(1, "line {line}: the last line has no line break, so the file may have been cut short")
+}
+
+test "a download that breaks off is refused, and the whole file is then added" with scenarios {
+  cut = """
+    bird,time,lat,lon
+    stork,2026-04-01T06:00:00Z,37.01,-6.91
+    stork,2026-04-01T07:00:00Z,37.02,-6
+    """
+  scenarios.run(main, autostart: false, () => {
+    _ = output("init db")
+    expect run_command("add db", input: cut) == cut_short(3)
+    expect output("add db", "{cut}.53\n") == "added 2 positions, skipped 0 repeats\n"
+    expect output("crossings db --area -6.5,36.9,-6.2,37.1")
+      == "crossing,bird,entered,left,positions_inside\n"
+  })
+}
