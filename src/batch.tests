@@ -1,9 +1,10 @@
 import system { FakeDisk }
-import ./samples { at }
+import ./position { Latitude, Longitude }
+import ./samples { at, minute }
 
 with Fs, Disk, FileInfo, FileControl = FakeDisk.new()
 
-fn read_text(text: Str) -> Batch {
+fn read_text(text: [u8]) -> Batch {
   io.save("batch.csv", text)
   read(io.reader("batch.csv"))
 }
@@ -88,5 +89,79 @@ test "a header that has one of the four columns twice is refused" {
   expect read_text("\nbird,time,lat,lon,{each("lat", " lat")}\n") fails InvalidRow {
     line: 2,
     problem: "the header has more than one column named lat",
+  }
+}
+
+table Ending | text: Str {
+  lf         | "\n"
+  crlf       | "\r\n"
+}
+
+table Name | text: Str {
+  stork    | "stork"
+  stork_12 | "stork 12"
+  accented | "cigüeña"
+}
+
+type Minutes = Int where 0 <= it <= 1000
+
+data Row {
+  name: Name,
+  minutes: Minutes,
+  lat: Latitude,
+  lon: Longitude,
+  style: Style,
+  has_long_note: Bool,
+  ending: Ending,
+}
+
+// In the order of `Download.places`.
+fn Row.cells(self) -> List<Text> {
+  own: List<Text> = [@name.text, "{minute(@minutes)}", "{@lat}", "{@lon}"]
+  note: Text = if @has_long_note { "\"two{@ending.text}lines\"" } else { "" }
+  own.map(cell => @style.write(cell)) + [note]
+}
+
+type Rows = List<Row> where it.size <= 3
+
+// A valid file. Its columns are put in the order of their places, so any of them may come last.
+data Download { has_byte_order_mark: Bool, places: [u8; 5], ending: Ending, rows: Rows }
+
+fn Download.line(self, cells: [Text], ending: Ending) -> Text {
+  order = List.filled_by(5, column => column).sorted_by(column => @places[column])
+  order.map(column => cells[column]).join(",") + ending.text
+}
+
+fn Download.text_with(self, rows: [Row]) -> Text {
+  var text: Text = if @has_byte_order_mark { "\u{feff}" } else { "" }
+  text.add(@line(["bird", "time", "lat", "lon", "note"], @ending))
+  for row in rows { text.add(@line(row.cells(), row.ending)) }
+  text
+}
+
+fn batch_of(rows: [Row]) -> Batch {
+  var batch = Batch { size: rows.size }
+  for row in rows {
+    batch.by_bird.get_or_insert(row.name.text, []).push(at(row.minutes, row.lat, row.lon))
+  }
+
+  batch
+}
+
+const no_line_break = "the last line has no line break, so the file may have been cut short"
+
+test "wherever a file is cut, it's read as its first whole rows or refused" (file: Download) {
+  whole = file.text_with(file.rows)
+  row_ends = List.filled_by(file.rows.size + 1, count => file.text_with(file.rows[..count]).size)
+  for size in 1..=whole.size {
+    cut = whole.bytes[..size]
+    if row_ends.find(size) is some(count) {
+      expect read_text(cut) == batch_of(file.rows[..count])
+    } else if cut.ends_with("\n") {
+      expect read_text(cut) fails InvalidRow { problem: "a quote isn't closed", .. }
+    } else {
+      last_line = cut.split('\n').count()
+      expect read_text(cut) fails InvalidRow { line: last_line, problem: no_line_break }
+    }
   }
 }

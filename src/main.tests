@@ -451,3 +451,30 @@ test "a download that breaks off is refused, and the whole file is then added" w
       == "crossing,bird,entered,left,positions_inside\n"
   })
 }
+
+test "wherever a file is cut, sending it again gives the store that it would have alone"
+    with scenarios {
+  whole = "bird,time,lat,lon\r\ntern,2026-04-01T06:00:00Z,1,-6.91\r\ntern,2026-04-01T07:00:00Z,2,-6.53\r\n"
+  with_store(() => {
+    pages = saved_pages()
+    _ = output("add db", whole)
+    expected = output("track db tern")
+
+    for size in 1..whole.size {
+      cut = whole[..size]
+      write_file("db/pages", pages)
+      write_file("cut.csv", cut)
+      if cut.ends_with("\n") {
+        _ = output("add db cut.csv")
+      } else {
+        refusal = cut_short(cut.count("\n") + 1)
+        expect run_command("add db cut.csv") == refusal
+        expect run_command("add db", input: cut) == refusal
+        expect saved_pages() == pages
+      }
+
+      _ = output("add db", whole)
+      expect output("track db tern") == expected
+    }
+  })
+}
