@@ -1,9 +1,7 @@
 # Notes
 
 ## Open questions about the spec
-- **Must a batch end with a line break?** It needn't, as in any CSV. So a file that's cut short inside
-  its last number, at `-6` of `-6.53`, stores a wrong position for good, and the whole file is then
-  refused as a conflict. Requiring the line break would catch that, but refuse some valid files.
+None.
 
 ## Rules that must always hold
 1. Each bird's chain holds every position that I added exactly once, in time order, however late or
@@ -14,6 +12,9 @@
    none that didn't happen.
 4. Positions separated by too long a silence are never joined.
 5. A damaged page is reported, and never used for an answer. That includes one that's out of date.
+6. Wherever a valid file is cut short, `add` stores no position that the whole file doesn't have, and
+   the whole file is accepted afterwards.
+7. A refused batch changes nothing in the store.
 
 ## Other rules
 - Each store has its own limit on a silence, which is set when it's made and is 6 hours by default. A
@@ -33,6 +34,10 @@
   that has `bird`, `time`, `lat` or `lon` twice is refused.
 - Spaces around an unquoted cell or heading are dropped, and so are those just inside its quotes. A
   space outside the quotes, as in `1, "stork"`, refuses the batch with that line's number.
+- A batch whose last line has no LF or CRLF is refused with that line's number, whatever else is wrong
+  with that line, or with a row that runs on into it. A malformed row that ended earlier is reported
+  first. Input of no bytes is an empty batch, but a byte-order mark alone is an unfinished line.
+- A file that's cut just after a line break inside a quoted cell is refused for its unclosed quote.
 - A bird's name is any printable text, and is compared byte for byte.
 - Between exactly opposite longitudes, a bird goes the way that doesn't cross the antimeridian.
 - A search takes longitudes 180 and -180 for one place, but `add` doesn't take one as a repeat of the

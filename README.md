@@ -46,6 +46,10 @@ stork,2,2026-04-03T09:00:00Z,43.2,-1.5
 batch or an unknown bird, 2 for a wrong command line, 3 for a file error and 4 for a damaged store. It's
 101 if `add` saved its batch but couldn't print that it had.
 
+A batch that isn't empty has to end with a line break, LF or CRLF. Otherwise it may have been cut short,
+so all of it is refused. A cut that falls just after a row's line break can't be told from a shorter
+file, so those rows are added. Either way, send the whole file again.
+
 To back a store up, copy it to a new folder while no `add` can run: `flock -s birds cp -r birds backup`.
 To restore it, replace the whole folder.
 
@@ -129,5 +133,8 @@ tested. So are reading a batch or an option, and printing an answer.
 - A journal from an interrupted commit, put beside any finished version of the pages, changes nothing.
 - With each page of a small store put back in turn as it was before a batch, `check` reports damage, and
   a query either gives the right answer or stops.
+- Generated CSV files are cut at every byte, and each cut is read as the file's first whole rows or
+  refused. One file's cuts also go through `add`: a refusal leaves the pages as they were, and the whole
+  file is accepted afterwards.
 - A CSV row is read the same under generated layouts. Refusing bad rows, and how few pages a query
   reads once the store is open, are tested by examples.

@@ -1,6 +1,7 @@
 // Reads a batch of positions from CSV.
 import csv
 import io
+import streams
 import system
 import time
 import ./position { Position, parse_latitude, parse_longitude }
@@ -23,7 +24,7 @@ pub fn read(take input: io.Reader) -> Batch {
   })
 
   var batch = Batch {}, columns: Columns? = none, line = List<u8>()
-  input.each_line(text => {
+  each_finished_line(input, text => {
     line.clear()
     line.extend(text)
     line.push('\n')
@@ -35,6 +36,23 @@ pub fn read(take input: io.Reader) -> Batch {
   ending = rows.end()
   batch.accept(ending, rows, columns)
   batch
+}
+
+// Like `io.Reader.each_line`, but refuses a last line that has no line break. What's left of a line
+// that was cut short may be a valid row, such as one that ends in -6 instead of -6.53.
+fn each_finished_line(take input: io.Reader, handle: fn([u8]) fails InvalidRow) {
+  var lines = streams.LineReader.new(system.no_limit)
+  while lines.next(() => input.next()) catch streams.LineTooLong(_) { panic("there's no limit") } {
+    if not lines.line_with_ending().ends_with("\n") {
+      fail InvalidRow {
+        line: lines.number,
+        problem: "the last line has no line break, so the file may have been cut short",
+      }
+    }
+
+    text = lines.line()
+    handle(if lines.number == 1 { text.strip_prefix("\u{feff}") else text } else { text })
+  }
 }
 
 fn find_columns(header: csv.LineReader) -> Columns {

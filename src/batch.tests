@@ -92,6 +92,11 @@ test "a header that has one of the four columns twice is refused" {
   }
 }
 
+test "a doubled byte-order mark or CR, which some exports have, is dropped" {
+  text = "\u{feff}\u{feff}bird,time,lat,lon\r\r\ntern,1970-01-01T00:05:00Z,1,2\r\r\n"
+  expect read_text(text).by_bird.get("tern") == [at(5, 1, 2)]
+}
+
 table Ending | text: Str {
   lf         | "\n"
   crlf       | "\r\n"

@@ -85,6 +85,7 @@ test "unusual rows are read, and a printed track reads back as the same position
     -180,"two\nlines",90,9999-12-31T23:59:59.999999Z,"a,b"\r
     1e2,, 0.123456789 ,2026-04-01 02:00:00.5+02:00,"a,b"
     180,,-90,0000-01-01T00:00:00Z,"a,b"
+
     """
   with_store(() => {
     expect output("add db", input) == "added 3 positions, skipped 0 repeats\n"
@@ -110,10 +111,10 @@ test "one bad row refuses the whole batch" with scenarios {
   with_store(() => {
     before = output("track db stork")
     for row in BadRow.all {
-      expect run_command("add db", input: late + row.text) == failure(1, row.message)
+      expect run_command("add db", input: "{late}{row.text}\n") == failure(1, row.message)
     }
 
-    for malformed in ["tern,1", "\"tern"] {
+    for malformed in ["tern,1\n", "\"tern\n"] {
       expect run_command("add db", input: late + malformed).exit_code == 1
     }
 
@@ -183,6 +184,7 @@ test "an out-of-date leaf is reported by each command that reads it" with scenar
     tern,2026-04-01T00:00:00Z,0,0
     tern,2026-04-01T02:00:00Z,4,4
     tern,2026-04-01T04:00:00Z,8,8
+
     """
   detour = "bird,time,lat,lon\ntern,2026-04-01T01:00:00Z,3,1\n"
 
@@ -476,5 +478,32 @@ test "wherever a file is cut, sending it again gives the store that it would hav
       _ = output("add db", whole)
       expect output("track db tern") == expected
     }
+  })
+}
+
+test "an unfinished last line is reported whatever else is wrong with it" with scenarios {
+  with_store(() => {
+    for row in BadRow.all {
+      expect run_command("add db", input: late + row.text) == cut_short(3)
+    }
+
+    for malformed in ["tern,1", "\"tern", ` "tern"`, " ", "\r"] {
+      expect run_command("add db", input: late + malformed) == cut_short(3)
+    }
+
+    for alone in ["bird,time,lat,lon", "bird,time,lat,lon\r", "bird,bird", "\u{feff}"] {
+      expect run_command("add db", input: alone) == cut_short(1)
+    }
+  })
+}
+
+test "a malformed row is reported before an unfinished last line" with scenarios {
+  with_store(() => {
+    expect run_command("add db", input: "{late}{BadRow.past_pole.text}\ntern,2026")
+      == failure(1, BadRow.past_pole.message)
+    expect run_command("add db", input: "{late} \"tern\ntern,2026")
+      == failure(1, "line 3: an unquoted cell contains a quote")
+    expect run_command("add db", input: "bird,time,lat\ntern,2026")
+      == failure(1, "line 1: the header has no column named lon")
   })
 }
