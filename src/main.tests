@@ -425,6 +425,21 @@ test "spaces around a cell's text are dropped, and other columns may share a nam
   })
 }
 
+test "a batch with CRLF endings and spaces is read to its last digit" with scenarios {
+  input = """
+    bird, time, lat, lon\r
+    " stork ", 2026-04-01T06:00:00Z , 37.01, -6.91\r
+    stork,2026-04-01T07:00:00Z,37.02,-6.53\r
+
+    """
+  scenarios.run(main, autostart: false, () => {
+    _ = output("init db")
+    expect output("add db", input) == "added 2 positions, skipped 0 repeats\n"
+    expect output("track db stork").lines()[1..]
+      == ["stork,1,2026-04-01T06:00:00Z,37.01,-6.91", "stork,1,2026-04-01T07:00:00Z,37.02,-6.53"]
+  })
+}
+
 test "a space outside a cell's quotes refuses the batch" with scenarios {
   with_store(() => {
     pages = saved_pages()
