@@ -64,7 +64,7 @@ time (`leaf`, `chain`, `flight_store`). An R-tree indexes the leaves' bounds in 
 (`spatial`), and a B+ tree finds the leaf for a bird and a time (`directory`). A search clips each
 segment of the leaves that it reaches (`search`, `clip`), and a journey follows the links (`walk`).
 
-On one machine, ten million positions of 1,000 birds took 5 s and 250 MB of memory to add, and
+On one machine, ten million positions of 1,000 birds took 3 s and 250 MB of memory to add, and
 208 MB on disk. After that, a small search, a late position or a whole track took 2 to 5 ms.
 
 ## What's proved
