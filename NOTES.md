@@ -4,10 +4,10 @@
 None.
 
 ## Rules that must always hold
-1. Each bird's chain holds every position that I added exactly once, in time order, however late or
+1. Each bird's chain holds every position that's in use exactly once, in time order, however late or
    often I sent it.
 2. After a kill, a power cut or a full disk, my batch is all there or not there at all, and a batch
-   that was acknowledged is never lost.
+   that was acknowledged is never lost. That goes for `add`, `withdraw` and `restore`.
 3. A search finds every crossing, even when no recorded position lies inside the area, and reports
    none that didn't happen.
 4. Positions separated by too long a silence are never joined.
@@ -15,6 +15,10 @@ None.
 6. Wherever a valid file is cut short, `add` stores no position that the whole file doesn't have, and
    the whole file is accepted afterwards.
 7. A refused batch changes nothing in the store.
+8. `birds`, `track`, `crossings` and `journeys` answer exactly as would a new store, with the same
+   settings, given only the positions in use.
+9. Every position ever added is either in use or withdrawn, exactly once, and only `restore` brings a
+   withdrawn one back.
 
 ## Other rules
 - Each store has its own limit on a silence, which is set when it's made and is 6 hours by default. A
@@ -24,7 +28,21 @@ None.
   longitude, the short way round the globe. That isn't a great circle, which matters for very long
   segments and near the poles.
 - If a bird is reported in two places at one time, the whole batch is refused, since the engine can't
-  tell which is right. Nothing corrects or deletes a stored position.
+  tell which is right. That goes for `restore` too. To correct a position, withdraw it and add the
+  right one. One time may have many withdrawn positions, and nothing deletes them.
+- `withdraw` and `restore` read a batch as `add` does. A row that's already as the command would leave
+  it is a repeat. One that's neither in use nor withdrawn refuses the batch with "no such position",
+  even if its bird is somewhere else at that time.
+- `add` skips a row that matches a withdrawn position, and counts it as withdrawn each time that it's in
+  the batch. Such a row conflicts with nothing.
+- A withdrawn position's neighbors are joined if they're within the limit on a silence.
+- A bird with no position in use is left out of `birds` and of `check`'s count, and is unknown to
+  `track`. `withdrawn` knows every bird that was ever added.
+- `withdrawn` lists by name, and then by rising time, latitude and longitude.
+- `check` reports a position that's both in use and withdrawn as damage. Its leaves are those of the
+  chains, and its pages are all of the file's, including free ones and those of withdrawn positions.
+- A store's file never shrinks, but emptied pages are used again, so withdrawing and restoring the same
+  rows over and over doesn't keep growing it.
 - A journey ends at a silence that's too long. The journey after a crossing stops there, and `track`
   shows what came later.
 - Coordinates are rounded to seven decimal places, and times are cut to a microsecond, before they're
@@ -40,8 +58,8 @@ None.
 - A file that's cut just after a line break inside a quoted cell is refused for its unclosed quote.
 - A bird's name is any printable text, and is compared byte for byte.
 - Between exactly opposite longitudes, a bird goes the way that doesn't cross the antimeridian.
-- A search takes longitudes 180 and -180 for one place, but `add` doesn't take one as a repeat of the
-  other.
+- A search takes longitudes 180 and -180 for one place, but a batch's row with one doesn't match a
+  position with the other.
 - A position with a long silence on both sides still counts as a crossing, of no duration.
 - Crossings are cut off at `--since` and `--until`, which are both included. Their times are rounded up
   to a microsecond, and they're ordered by when they began and then by the bird's name.
@@ -51,6 +69,7 @@ None.
 - A batch is held in memory until it's committed, and each bird takes at least one page.
 - Queries run side by side and never write. `add` waits for them, and they wait for it. A waiting `add`
   holds new queries back for up to 10 seconds, and after that waits for a moment when none is running.
+  Here and in the next two rules, `withdraw` and `restore` are like `add`.
 - A query whose output isn't being read, as under `less`, holds up `add`. So a script that runs `add`
   before it has read a long answer waits forever.
 - A store may not be copied while `add` runs, and README.md has a safe way. Such a copy may be damaged,
