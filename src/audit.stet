@@ -39,6 +39,7 @@ pub fn check(store: Store) -> Summary {
   used = pager.root_page
     + 1
     + store.pages.ledger.page_count()
+    + store.pages.count_free()
     + store.roster.pages.size
     + listed.node_pages.size
     + filed.node_pages.size

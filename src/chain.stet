@@ -10,28 +10,49 @@ pub data Part { page: PageId, leaf: Leaf }
 // Cuts the leaf at `page` into parts that fit, and allocates their pages. It stores nothing.
 pub fn divide(edit pages: Pager, page: PageId, grown: Leaf, capacity: Capacity) -> List<Part> {
   // The parts hold the same positions in the same order.
-  claim result.flat_map(part => part.leaf.positions) == grown.positions
-  claim every part in result {
-    part.leaf.bird == grown.bird and part.leaf.positions.size <= capacity
+  claim if succeeds {
+    result.flat_map(part => part.leaf.positions) == grown.positions
+  }
+
+  claim if succeeds {
+    every part in result {
+      part.leaf.bird == grown.bird and part.leaf.positions.size <= capacity
+    }
   }
 
   // They take the leaf's place in its chain, and are linked to each other both ways.
-  claim result.size > 0 and result[0].page == page and result[0].leaf.previous == grown.previous
-  claim result[result.size - 1].leaf.next == grown.next
-  claim every i in 1..result.size {
-    result[i - 1].leaf.next == result[i].page and result[i].leaf.previous == result[i - 1].page
+  claim if succeeds {
+    result.size > 0 and result[0].page == page and result[0].leaf.previous == grown.previous
   }
 
-  // Each but the first has a new page to itself.
-  claim every i in 1..result.size { result[i].page == old pages.page_count + i - 1 }
-  claim pages.page_count == old pages.page_count + result.size - 1
+  claim if succeeds { result[result.size - 1].leaf.next == grown.next }
+  claim if succeeds {
+    every i in 1..result.size {
+      result[i - 1].leaf.next == result[i].page and result[i].leaf.previous == result[i - 1].page
+    }
+  }
+
+  // Each but the first has a newly allocated page to itself. Only allocating those can fail.
+  claim if succeeds {
+    every i in 1..result.size {
+      is_allocated(result[i].page) and every j in 1..i { result[j].page != result[i].page }
+    }
+  }
+
+  claim if succeeds { Pager.allocate.calls.size == result.size - 1 }
+  claim if fails { Pager.allocate failed _ }
 
   filling = if grown.next is none { Filling.packed } else { Filling.even }
   bundles = leaf.split(grown.positions, capacity, filling)
   var homes: List<PageId> = [page]
   for count in 1..bundles.size {
     invariant homes.size == count and homes[0] == page
-    invariant every i in 1..homes.size { homes[i] == old pages.page_count + i - 1 }
+    invariant Pager.allocate.calls.size == count - 1
+    invariant every i in 1..homes.size {
+      is_allocated(homes[i])
+        and pages.allocated.has(homes[i])
+        and every j in 1..i { homes[j] != homes[i] }
+    }
 
     homes.push(pages.allocate())
   }
@@ -63,6 +84,8 @@ pub fn divide(edit pages: Pager, page: PageId, grown: Leaf, capacity: Capacity) 
 
   parts
 }
+
+spec fn is_allocated(page: PageId) -> Bool { Pager.allocate returned page }
 
 pub fn Part.entry(self) -> directory.Entry {
   directory.Entry { bird: @leaf.bird, since: @leaf.positions[0].time, page: @page }

@@ -23,7 +23,15 @@ pub const root_page = 1
 
 // The count is saved so that a file that has lost its end is noticed. The stamp is drawn at random,
 // so that two tries at the same commit don't write the same header.
-data Header is Bytes { page_count: Size, first_sheet: Sheet = Sheet {}, stamp: u32 = 0 }
+data Header is Bytes {
+  page_count: Size,
+  first_sheet: Sheet = Sheet {},
+  stamp: u32 = 0,
+  first_free: PageId? = none,
+}
+
+// What a page holds while it waits to be used again.
+data Free is Bytes { next_free: PageId? }
 
 // What the file held before a commit began, and the checksum of the header that the commit writes.
 // Earlier builds didn't save that.
@@ -49,6 +57,8 @@ pub type Pager {
   pub readonly page_count: Size = 0,
   pub readonly ledger: Ledger = Ledger(),
   changed: Map<PageId, List<u8>> = Map(),  // These pages take the place of the file's.
+  first_free: PageId? = none,
+  pub readonly allocated: Set<PageId> = Set(),  // What `allocate` has returned, unless it's freed.
 }
 
 // Fails with :exists if the folder already has pages or a journal.
@@ -122,6 +132,7 @@ pub fn open(folder: Path, access: Access) -> Pager {
 
   header = pager.load<Header>(header_page)
   pager.page_count = header.page_count
+  pager.first_free = header.first_free
   if pager.file.size() / page_size < pager.page_count {
     fail Damaged { page: pager.page_count - 1, problem: "the file ends too soon" }
   }
@@ -176,11 +187,51 @@ pub fn Pager.store<T: Bytes<Anywhere>>(edit self, page: PageId, value: T) {
   @changed[page] = image
 }
 
-// Returns a new page, in which the caller has to store something. No page is ever freed.
+// Returns a page that's not in use, in which the caller has to store something.
 pub fn Pager.allocate(edit self) -> PageId {
+  // The page is new or was marked as free, and nobody else has been given it.
+  claim if succeeds {
+    result == old @page_count or Pager.load<Free>(page: result) returned _
+  }
+
+  claim if succeeds { not (old @allocated).has(result) }
+  claim if succeeds {
+    every page: PageId {
+      @allocated.has(page) == (page == result or (old @allocated).has(page))
+    }
+  }
+
+  page = @first_free else @append()
+  if @first_free is not none { @first_free = @load<Free>(page).next_free }
+  if not @allocated.add(page) { fail Damaged { page, problem: freed_twice } }
+  page
+}
+
+// Like `allocate`, but the page comes after all others.
+pub fn Pager.append(edit self) -> PageId {
   @page_count += 1
   @page_count - 1
 }
+
+// Lets `allocate` use a page again. Nothing may lead to it any more.
+pub fn Pager.free(edit self, page: PageId) {
+  @store(page, Free { next_free: @first_free })
+  @first_free = page
+  @allocated.swap_remove(page)
+}
+
+// Reads each free page, and returns how many there are.
+pub fn Pager.count_free(self) -> Size {
+  var seen = Set<PageId>(), next = @first_free
+  while next is some(page) {
+    if not seen.add(page) { fail Damaged { page, problem: freed_twice } }
+    next = @load<Free>(page).next_free
+  }
+
+  seen.size
+}
+
+const freed_twice = "it's listed as free twice"
 
 pub fn Pager.has_changes(self) -> Bool { not @changed.is_empty() }
 
@@ -242,7 +293,8 @@ fn Pager.store_header(edit self) {
     Link { page, checksum: stored_checksum(@changed[page]) }
   })
 
-  header = Header { page_count: @page_count, first_sheet, stamp: u32(Random.below(1 << 32)) }
+  stamp = u32(Random.below(1 << 32))
+  header = Header { page_count: @page_count, first_sheet, stamp, first_free: @first_free }
   @changed[header_page] = encode(header_page, header)
 }
 

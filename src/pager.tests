@@ -113,7 +113,7 @@ test "the largest header fits in a page" {
     children: Map.of_pairs(List.filled_by(ledger.fanout, index => (Size((1 << 56) - index), link))),
   }
 
-  header = Header { page_count: 1 << 56, first_sheet, stamp: u32.max_value() }
+  header = Header { page_count: 1 << 56, first_sheet, stamp: u32.max_value(), first_free: 1 << 56 }
   expect decode<Header>(header_page, encode(header_page, header), none) == header
 }
 
@@ -367,4 +367,42 @@ test "a reader that needs another reader isn't stuck behind a waiting writer" {
   )
 
   expect read_notes() == after
+}
+
+test "freed pages are used again before the file grows, even after a commit" {
+  create_old_notes()
+  write_notes("old")
+  var pager = open("store", :writing)
+  pager.free(2)
+  pager.free(3)
+  if each(false, true) {
+    pager.commit()
+    pager = open("store", :writing)
+  }
+
+  expect pager.count_free() == 2
+  expect [pager.append(), pager.allocate(), pager.allocate(), pager.allocate()] == [4, 3, 2, 5]
+  expect pager.count_free() == 0
+
+  pager.free(3)
+  expect pager.allocate() == 3
+}
+
+test "a page that's listed as free twice is only given out once" {
+  create_old_notes()
+  var pager = open("store", :writing)
+  pager.free(2)
+  pager.free(2)
+  expect pager.count_free() fails Damaged { page: 2, .. }
+  expect pager.allocate() == 2
+  expect pager.allocate() fails Damaged { page: 2, .. }
+}
+
+test "a page that's listed as free but holds something isn't given out" {
+  create_old_notes()
+  var pager = open("store", :writing)
+  pager.free(2)
+  pager.store(2, Note { text: "in use" })
+  expect pager.count_free() fails Damaged { page: 2, .. }
+  expect pager.allocate() fails Damaged { page: 2, .. }
 }

@@ -10,6 +10,8 @@ pub type BirdId = Size
 
 const piece_size = pager.page_size - 64
 
+// Each piece has a later page than the one before, so that a circle is noticed. That rules out
+// using a freed page.
 data Piece is Bytes { previous: PageId?, text: List<u8> }
 
 pub type Roster {
@@ -53,7 +55,7 @@ pub fn Roster.enroll(edit self, edit pages: Pager, name: BirdName) -> BirdId {
   if @pages.last() is some(last) {
     piece = pages.load<Piece>(last)
   } else {
-    @pages.push(pages.allocate())
+    @pages.push(pages.append())
   }
 
   var page = @pages[@pages.size - 1]
@@ -62,7 +64,7 @@ pub fn Roster.enroll(edit self, edit pages: Pager, name: BirdName) -> BirdId {
     overflow = piece.text.split_off(piece_size)
     pages.store(page, piece)
     piece = Piece { previous: page, text: overflow }
-    page = pages.allocate()
+    page = pages.append()
     @pages.push(page)
   }
 
