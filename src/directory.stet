@@ -73,6 +73,37 @@ fn Directory.insert_below(
   [save(edit pages, page, node), save(edit pages, upper_page, upper)]
 }
 
+// A node is freed once it's empty, and isn't merged with another before that.
+pub fn Directory.remove(edit self, edit pages: Pager, entry: Entry) {
+  root = @root else fail unlisted(entry)
+  if remove_below(edit pages, root, pages.load<Node>(root), entry) is none { @root = none }
+}
+
+// Returns what stands for this node in its parent now, or none if the node is gone.
+fn remove_below(edit pages: Pager, page: PageId, node: Node, entry: Entry) -> Entry? {
+  slot = node.count_up_to(entry.bird, entry.since) - 1
+  found = node.entries.get(slot) else fail unlisted(entry)
+  var entries = node.entries
+  if node.level == 0 {
+    if found != entry { fail unlisted(entry) }
+    _ = entries.remove(slot)
+  } else {
+    match remove_below(edit pages, found.page, node.load_child(pages, found.page), entry) {
+      some(replacement) => entries[slot] = replacement
+      none => _ = entries.remove(slot)
+    }
+  }
+
+  if not entries.is_empty() { return save(edit pages, page, Node { ..node, entries }) }
+
+  pages.free(page)
+  none
+}
+
+fn unlisted(entry: Entry) -> Damaged {
+  Damaged { page: entry.page, problem: "the directory doesn't lead to it" }
+}
+
 fn save(edit pages: Pager, page: PageId, node: Node) -> Entry {
   pages.store(page, node)
   Entry { ..node.entries[0], page }

@@ -23,6 +23,31 @@ test "lookups match a scan of the entries" (keys: List<(FewBirds, u8)>, bird: Fe
   expect directory.contents(pages).entries == entries.sorted_by(entry => (entry.bird, entry.since))
 }
 
+test "lookups match a scan as entries are removed, and no page is lost" (
+  keys: List<(FewBirds, u8)>,
+  stride: u8,
+) {
+  var pages = blank_pages(), directory = Directory(3), entries = List<Entry>()
+  for (bird, minutes) in Set.of(keys) {
+    entries.push(Entry { bird, since: minute(minutes), page: 1000 + entries.size })
+  }
+
+  for entry in entries { directory.insert(edit pages, entry) }
+  entries.sort_by(entry => (entry.bird, entry.since))
+  while not entries.is_empty() {
+    gone = entries.remove(stride % entries.size)
+    expect directory.remove(edit pages, Entry { ..gone, page: 0 }) fails Damaged { .. }
+    directory.remove(edit pages, gone)
+    expect directory.remove(edit pages, gone) fails Damaged { .. }
+
+    expect directory.contents(pages).entries == entries
+    expect directory.find(pages, gone.bird, gone.since)
+      == entries.last_where(entry => entry.bird == gone.bird and entry.since < gone.since)?.page
+  }
+
+  expect pages.count_free() == pages.page_count - 2
+}
+
 test "the largest node fits in a page" {
   var pages = blank_pages()
   largest = Entry { bird: 1 << 56, since: region.earliest, page: 1 << 56 }

@@ -94,6 +94,22 @@ pub fn SpatialTree.put(
   @save(edit pages, parent, node)
 }
 
+// Forgets the leaf or the node at `page`, and frees each node that's left empty.
+pub fn SpatialTree.remove(edit self, edit pages: Pager, page: PageId, parent: PageId?) {
+  claim before Pager.store<Leaf>(_, home, stored) { is_reparented(home, stored) }
+
+  parent_page = parent else fail Damaged { page, problem: "it has no parent" }
+  var node = pages.load<Node>(parent_page)
+  slot = node.slot_of(page)
+  if node.children.size > 1 {
+    _ = node.children.remove(slot)
+    return @save(edit pages, parent_page, node)
+  }
+
+  pages.free(parent_page)
+  if @root == parent_page { @root = none } else { @remove(edit pages, parent_page, node.parent) }
+}
+
 // Returns the page that should hold the leaf's bounds, and its node with those bounds in it. A leaf
 // that has changed may fit better elsewhere, so it leaves its old parent, unless it's the only
 // child.

@@ -20,9 +20,14 @@ fn box_at(corner: Corner) -> Bounds {
   }
 }
 
-type Step = add(Corner) | change(leaf: u8, Corner)
+fn SpatialTree.discard(edit self, edit pages: Pager, page: PageId) {
+  @remove(edit pages, page, pages.load<Leaf>(page).parent)
+  pages.free(page)
+}
 
-test "a search matches a scan, as leaves are added and changed" (
+type Step = add(Corner) | change(leaf: u8, Corner) | remove(leaf: u8)
+
+test "a search matches a scan, as leaves are added, changed and removed" (
   steps: List<Step>,
   corner: Corner,
 ) {
@@ -39,6 +44,9 @@ test "a search matches a scan, as leaves are added and changed" (
         changed.bounds = box_at(place)
         tree.put(edit pages, changed.page, pages.load<Leaf>(changed.page), changed.bounds)
       }
+      :remove(choice) => if not leaves.is_empty() {
+        tree.discard(edit pages, leaves.remove(choice % leaves.size).page)
+      }
     }
   }
 
@@ -48,11 +56,14 @@ test "a search matches a scan, as leaves are added and changed" (
     Period { since: box.since, until: box.until },
   )
   expect tree.search(pages, region).sorted_by(found => found.page)
-    == leaves.filter(leaf => leaf.bounds.overlaps(box))
+    == leaves.filter(leaf => leaf.bounds.overlaps(box)).sorted_by(leaf => leaf.page)
 
   filed = tree.contents(pages).leaves
   expect filed.size == leaves.size
   for (page, filing) in filed { expect pages.load<Leaf>(page).parent == filing.parent }
+
+  for leaf in leaves { tree.discard(edit pages, leaf.page) }
+  expect tree.root is none and pages.count_free() == pages.page_count - 2
 }
 
 test "a split separates two flocks" {
