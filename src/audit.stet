@@ -1,4 +1,4 @@
-// Reads a whole store, and checks that its chains and its two trees agree with each other.
+// Reads a whole store, and checks that its chains and its trees agree with each other.
 import ./directory
 import ./flight_store { Store }
 import ./pager { Damaged, PageId }
@@ -16,8 +16,18 @@ data Expected {
 
 // Fails with the first damage that it finds.
 pub fn check(store: Store) -> Summary {
-  var expected = Expected {}
-  for bird in 0..store.roster.names.size { follow_chain(store, bird, edit expected) }
+  withdrawn = store.withdrawn.contents(store.pages)
+  if withdrawn.birds.any(bird => bird >= store.roster.names.size) {
+    fail Damaged { page: pager.root_page, problem: "a withdrawn position belongs to no bird" }
+  }
+
+  // A bird that has nothing withdrawn has to have a chain.
+  var expected = Expected {}, birds = 0
+  for bird in 0..store.roster.names.size {
+    if withdrawn.birds.has(bird) and not store.has_chain(bird) { continue }
+    follow_chain(store, bird, edit expected)
+    birds += 1
+  }
 
   listed = store.directory.contents(store.pages)
   if listed.entries != expected.entries {
@@ -43,12 +53,13 @@ pub fn check(store: Store) -> Summary {
     + store.roster.pages.size
     + listed.node_pages.size
     + filed.node_pages.size
+    + withdrawn.page_count
     + leaves
   if used != store.pages.page_count {
     fail Damaged { page: pager.root_page, problem: "it doesn't lead to every page" }
   }
 
-  Summary { birds: store.roster.names.size, positions: expected.positions, leaves, pages: used }
+  Summary { birds, positions: expected.positions, leaves, pages: used }
 }
 
 // Reading a leaf checks the order of its positions, and `leaf_after` checks the order of the
@@ -64,6 +75,10 @@ fn follow_chain(store: Store, bird: BirdId, edit expected: Expected) {
     since = if previous is none { flight_store.head_time } else { leaf.positions[0].time }
     if store.directory.find(store.pages, bird, since) != page {
       fail Damaged { page, problem: "the directory doesn't lead to it" }
+    }
+
+    if not store.withdrawn.among(store.pages, bird, leaf.positions).is_empty() {
+      fail Damaged { page, problem: "it has a position that's both in use and withdrawn" }
     }
 
     next = store.leaf_after(leaf)

@@ -59,3 +59,20 @@ test "a store that has outgrown the ledger's first sheet is sound, before and af
   store.commit()
   expect check(flight_store.open("store", :reading)).pages == uncommitted + 1
 }
+
+test "a position that's both in use and withdrawn is noticed" {
+  var store = small_store(1h)
+  _ = store.add("tern", List.filled_by(9, time => at(time, 0, 0)))
+  _ = store.withdraw("tern", [at(4, 0, 0)])
+  var (page, leaf) = store.leaf_for(0, minute(4))
+  store.commit()
+
+  var pages = pager.open("store", :writing)
+  leaf.positions.insert(1, at(4, 0, 0))
+  pages.store(page, leaf)
+  pages.commit()
+  expect check(flight_store.open("store", :reading)) fails Damaged {
+    problem: "it has a position that's both in use and withdrawn",
+    ..,
+  }
+}

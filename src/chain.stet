@@ -99,7 +99,7 @@ pub fn position_after_part(parts: [Part], index: Size, following: Position?) -> 
   parts.get(index + 1)?.leaf.positions.first() else following
 }
 
-pub fn link_back(edit pages: Pager, page: PageId, previous: PageId) {
+pub fn link_back(edit pages: Pager, page: PageId, previous: PageId?) {
   // The link is all that changes.
   claim if succeeds {
     last Pager.load<Leaf>(page: page) returned was

@@ -1,4 +1,6 @@
 // The storage engine: a chain of leaves for each bird, and the two trees that lead into the chains.
+part withdrawal
+
 import bytes { Bytes }
 import ./chain { Part, divide, link_back, position_after_part }
 import ./directory { Directory }
@@ -8,6 +10,7 @@ import ./position { Position }
 import ./region
 import ./roster { BirdId, BirdName, Roster }
 import ./spatial { SpatialTree }
+import ./withdrawn { Withdrawn }
 
 // These are fixed when a store is made. The saved bounds depend on `max_silence`.
 pub data Settings {
@@ -21,6 +24,7 @@ data Root is Bytes {
   last_roster_page: PageId?,
   directory: Directory,
   spatial: SpatialTree,
+  withdrawn_root: PageId? = none,
 }
 
 pub type Store {
@@ -29,6 +33,7 @@ pub type Store {
   pub readonly roster: Roster,
   pub readonly directory: Directory,
   pub readonly spatial: SpatialTree,
+  pub readonly withdrawn: Withdrawn,
 }
 
 pub fn create(folder: Path, settings: Settings) {
@@ -42,12 +47,14 @@ pub fn create(folder: Path, settings: Settings) {
 
 pub fn open(folder: Path, access: pager.Access) -> Store {
   pages = pager.open(folder, access)
-  Root { settings, last_roster_page, directory, spatial } = pages.load<Root>(pager.root_page)
+  Root { settings, last_roster_page, directory, spatial, withdrawn_root } =
+    pages.load<Root>(pager.root_page)
   names = roster.load(pages, last_roster_page)
-  Store { pages, settings, roster: names, directory, spatial }
+  withdrawn = Withdrawn(withdrawn_root, settings.leaf_capacity, settings.fanout)
+  Store { pages, settings, roster: names, directory, spatial, withdrawn }
 }
 
-// Saves everything that was added since the store was opened, or none of it.
+// Saves everything that has changed since the store was opened, or none of it.
 pub fn Store.commit(take self) {
   claim if succeeds and @pages.has_changes() { Pager.commit returned _ }
 
@@ -58,6 +65,7 @@ pub fn Store.commit(take self) {
     last_roster_page: @roster.pages.last(),
     directory: @directory,
     spatial: @spatial,
+    withdrawn_root: @withdrawn.root,
   }
 
   var pages = take @pages
@@ -136,14 +144,7 @@ fn Store.extend_chain(edit self, bird: BirdId, sorted: [Position]) -> Size {
 
     (page, target) = @leaf_for(bird, sorted[done].time)
     following = @position_after(target)
-    count = sorted[done..].partition_point(
-      position => following is not some(limit) or position.time < limit.time
-    )
-    if count == 0
-        or (target.previous is not none and sorted[done].time < target.positions[0].time) {
-      fail Damaged { page, problem: "the directory leads to it for the wrong time" }
-    }
-
+    count = count_belonging(sorted[done..], page, target, following)
     merged = leaf.merge(target.positions, sorted[done..done + count])
     prove every position in target.positions { merged.has(position) }
     prove every position in merged {
@@ -163,6 +164,17 @@ fn Store.extend_chain(edit self, bird: BirdId, sorted: [Position]) -> Size {
   added
 }
 
+// Returns how many of the positions belong in the leaf that the directory gave for the first.
+fn count_belonging(sorted: [Position], page: PageId, target: Leaf, following: Position?) -> Size {
+  count =
+    sorted.partition_point(position => following is not some(limit) or position.time < limit.time)
+  if count == 0 or (target.previous is not none and sorted[0].time < target.positions[0].time) {
+    fail Damaged { page, problem: "the directory leads to it for the wrong time" }
+  }
+
+  count
+}
+
 // Says whether the position is in one of the bird's leaves that has been read or saved.
 spec fn is_kept(bird: BirdId, position: Position) -> Bool {
   any Store.leaf_for(_, _, _) returned found {
@@ -174,7 +186,7 @@ spec fn is_kept(bird: BirdId, position: Position) -> Bool {
 }
 
 // The directory has a chain's first leaf under this time, and every other under that of its first
-// position. So only a first leaf can gain a position at its front, and no key ever changes.
+// position. So only a first leaf can gain a position at its front, and adding changes no key.
 pub const head_time = region.earliest
 
 fn Store.start_chain(edit self, bird: BirdId, sorted: [Position]) -> Size {

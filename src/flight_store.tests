@@ -10,6 +10,7 @@ with Fs, Disk, FileInfo, FileControl = FakeDisk.new()
 fn Store.track(self, name: Str, period: Period = Period {}) -> List<(Int, Position)> {
   var rows = List<(Int, Position)>()
   bird = @roster.find(name) else return rows
+  if not @has_chain(bird) { return rows }
   walk.track(self, bird, period, (journey, position) => rows.push((journey, position)))
   rows
 }
@@ -109,5 +110,57 @@ test "a directory that leads to the wrong leaf is damage, and not a loop or a mi
   expect store.add("tern", tern_at([late])) fails Damaged {
     problem: "the directory leads to it for the wrong time",
     ..,
+  }
+}
+
+test "any run of positions can be withdrawn, from a part of a leaf to the whole chain" {
+  var store = small_store(10m)
+  times = List.filled_by(12, time => time)
+  _ = store.add("tern", tern_at(times))
+  start = each(0..12)
+  end = each(start + 1..13)
+  expect store.withdraw("tern", tern_at(times[start..end])) == end - start
+  expect store.track("tern").map(row => row.1) == tern_at(times[..start] + times[end..])
+
+  summary = audit.check(store)
+  expect summary.positions == 12 - (end - start) and summary.birds == min(summary.positions, 1)
+}
+
+test "a withdrawn position's neighbors are joined only if they're close enough in time" {
+  var store = small_store(10m)
+  _ = store.add("tern", tern_at([0, 5, 10, 15, 21]))
+  _ = store.withdraw("tern", tern_at([15, 5]))
+  expect store.track("tern").map(row => row.0) == [1, 1, 2]
+}
+
+test "a position that was never added is refused, wherever it would be in a chain" {
+  var store = small_store(10m)
+  stored = tern_at([2, 4, 6, 8, 10])
+  _ = store.add("tern", stored)
+  unknown = at(each(0..12), 50, 50)
+  var reported: Moment? = none
+  _ = store.withdraw("tern", stored + [unknown]) catch leaf.Missing(missing) {
+    reported = missing.time
+  }
+
+  expect reported == unknown.time
+}
+
+test "a withdrawn position of no bird is damage, and so is a bird with no position at all" {
+  var store = small_store(10m)
+  for name in ["tern", "crane"] {
+    _ = store.add(name, tern_at([0]))
+    _ = store.withdraw(name, tern_at([0]))
+  }
+
+  if each(false, true) {
+    store.withdrawn.update(edit store.pages, :insert, 2, tern_at([0]))
+    expect audit.check(store) fails Damaged {
+      problem: "a withdrawn position belongs to no bird",
+      ..,
+    }
+  } else {
+    store.withdrawn.update(edit store.pages, :remove, 1, tern_at([0]))
+    expect audit.check(store) fails Damaged { problem: "a bird has no chain", .. }
   }
 }

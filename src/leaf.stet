@@ -24,6 +24,9 @@ pub Leaf is Bytes
 // A bird can't be in two places at this time.
 pub data Conflict { time: Moment }
 
+// The bird doesn't have a position that was named, which has this time.
+pub data Missing { time: Moment }
+
 // Each time is later than the one before, so none is repeated.
 pub fn is_in_time_order(positions: [Position]) -> Bool {
   every i in 1..positions.size { positions[i - 1].time < positions[i].time }
@@ -134,6 +137,21 @@ pub fn merge(stored: [Position], arriving: [Position]) -> List<Position> {
   }
 
   merged
+}
+
+// Takes positions out from among the stored ones, which replaces the two segments at each with one.
+pub fn without(stored: [Position], leaving: [Position]) -> List<Position> {
+  require is_in_time_order(stored)
+  require every i in 1..leaving.size { leaving[i - 1].time <= leaving[i].time }
+
+  var kept = List<Position>(), done = 0
+  for position in stored {
+    if leaving.get(done) != position { kept.push(position) }
+    while leaving.get(done) == position { done += 1 }
+  }
+
+  if done < leaving.size { fail Missing { time: leaving[done].time } }
+  kept
 }
 
 // `packed` fills each leaf but the last, which suits the end of a chain, where new positions come.

@@ -162,8 +162,8 @@ fn Withdrawn.save(
     page = pages.allocate()
     pages.store(page, Node {
       level,
-      keys: keys[start..end],
-      children: if level == 0 { [] } else { children[start..end] },
+      keys: copy keys[start..end],
+      children: if level == 0 { [] } else { copy children[start..end] },
     })
 
     branches.push(Branch { first: keys[start], page })
