@@ -73,18 +73,59 @@ pub fn Store.commit(take self) {
   pages.commit()
 }
 
-// Adds positions, which may be in any order, and returns how many were new. If it fails, some may
-// have been added, so drop the store without committing.
-pub fn Store.add(edit self, name: BirdName, take positions: List<Position>) -> Size {
-  // The whole batch, and nothing else, goes to this bird's chain.
+// What a batch does with its rows.
+pub table Action | past_tense: Str {
+  add            | "added"
+  withdraw       | "withdrew"
+}
+
+// How many rows took effect, and how many `add` skipped as withdrawn. The rest were repeats.
+pub data Tally { changed: Size = 0, withdrawn: Size = 0 }
+
+// Applies one bird's rows, which may be in any order. If it fails, some may have taken effect, so
+// drop the store without committing.
+pub fn Store.apply(
+  edit self,
+  action: Action,
+  name: BirdName,
+  take positions: List<Position>,
+) -> Tally {
+  claim if succeeds and action is :add { Store.add(_, name, positions) returned _ }
+  claim if succeeds and action is :withdraw { Store.withdraw(_, name, positions) returned _ }
+
+  match action {
+    :add => @add(name, positions)
+    :withdraw => Tally { changed: @withdraw(name, positions) }
+  }
+}
+
+// Adds the positions that aren't withdrawn.
+pub fn Store.add(edit self, name: BirdName, take positions: List<Position>) -> Tally {
+  // The whole batch but for what's withdrawn, and nothing else, goes to this bird's chain.
   claim if succeeds and not positions.is_empty() {
     last Roster.enroll(name: name) returned id
-      and (any Store.start_chain(_, whose, sorted) returned _ {
-        whose == id and is_permutation(sorted, positions)
-      }
-        or any Store.extend_chain(_, whose, sorted) returned _ {
-          whose == id and is_permutation(sorted, positions)
-        })
+      and last Withdrawn.among(_, _, id, positions) returned skipped
+      and last Store.put_in_chain(_, whose, sorted) returned _
+      and whose == id
+      and is_permutation(sorted, positions.filter(position => not skipped.has(position)))
+  }
+
+  if positions.is_empty() { return Tally {} }
+
+  bird = @roster.enroll(edit @pages, name)
+  (size, skipped) = (positions.size, @withdrawn.among(@pages, bird, positions))
+  arriving = sorted_except(positions, skipped)
+  Tally { changed: @put_in_chain(bird, arriving), withdrawn: size - arriving.size }
+}
+
+// Returns how many of the positions were new to the chain.
+fn Store.put_in_chain(edit self, bird: BirdId, sorted: [Position]) -> Size {
+  proved require every j in 0..sorted.size {
+    every i in 0..j { sorted[i].time <= sorted[j].time }
+  }
+
+  claim if succeeds and not sorted.is_empty() {
+    Store.start_chain(_, bird, sorted) returned _ or Store.extend_chain(_, bird, sorted) returned _
   }
 
   // A bird that the directory knows never gets a second chain.
@@ -92,12 +133,9 @@ pub fn Store.add(edit self, name: BirdName, take positions: List<Position>) -> S
     last Directory.find(_, _, whose, head_time) returned none
   }
 
-  if positions.is_empty() { return 0 }
-
-  bird = @roster.enroll(edit @pages, name)
-  positions.sort_by_int(position => position.time.micros())
-  if @directory.find(@pages, bird, head_time) is none { return @start_chain(bird, positions) }
-  @extend_chain(bird, positions)
+  if sorted.is_empty() { return 0 }
+  if @directory.find(@pages, bird, head_time) is none { return @start_chain(bird, sorted) }
+  @extend_chain(bird, sorted)
 }
 
 // Shares the positions out among the bird's leaves.

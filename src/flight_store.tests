@@ -34,7 +34,8 @@ test "each chain holds its positions once and in order, however they arrive" (
   for (bird, times, reopens) in batches {
     known = sent.size
     for time in times { sent.add((bird, time)) }
-    expect store.add(bird.name, times.map(time => place_of(bird, time))) == sent.size - known
+    expect store.add(bird.name, times.map(time => place_of(bird, time))).changed
+      == sent.size - known
 
     if reopens {
       store.commit()
@@ -84,7 +85,7 @@ test "positions that are already stored change no page" {
   store.commit()
 
   store = open("store", :writing)
-  expect store.add("tern", tern_at([4, 1])) == 0 and not store.pages.has_changes()
+  expect store.add("tern", tern_at([4, 1])) == Tally {} and not store.pages.has_changes()
 }
 
 test "a conflict is noticed wherever it is in a leaf" {

@@ -5,7 +5,7 @@ import system
 import time
 import ./audit
 import ./batch
-import ./flight_store { Settings }
+import ./flight_store { Action, Settings, Tally }
 import ./leaf
 import ./pager
 import ./region { Area, Period, Region }
@@ -17,13 +17,15 @@ claim never uses files except [files.read, pager.create, pager.open, pager.Pager
 
 // Stores birds' flight paths, and finds who crossed an area and where they went.
 type Command =
-  | init(store: cli.File, Init)                // make an empty store in a folder
-  | add(store: cli.File, file: cli.File?)      // add CSV with the columns bird, time, lat and lon
-  | birds(store: cli.File)                     // list the birds
-  | track(store: cli.File, bird: Text, Track)  // print one bird's positions
-  | crossings(store: cli.File, Search)         // list who crossed an area
-  | journeys(store: cli.File, Journeys)        // print the journey around each crossing
-  | check(store: cli.File)                     // read every page, and report any damage
+  | init(store: cli.File, Init)                 // make an empty store in a folder
+  | add(store: cli.File, file: cli.File?)       // add CSV with the columns bird, time, lat and lon
+  | withdraw(store: cli.File, file: cli.File?)  // take the positions in such CSV out of use
+  | withdrawn(store: cli.File, bird: Text?)     // list the withdrawn positions
+  | birds(store: cli.File)                      // list the birds
+  | track(store: cli.File, bird: Text, Track)   // print one bird's positions
+  | crossings(store: cli.File, Search)          // list who crossed an area
+  | journeys(store: cli.File, Journeys)         // print the journey around each crossing
+  | check(store: cli.File)                      // read every page, and report any damage
 
 Command is cli.Cli
 
@@ -72,18 +74,19 @@ fn period(since: Moment?, until: Moment?) -> Period {
 }
 
 data InTwoPlaces { name: Text, time: Moment }
+data NoSuchPosition { name: Text, time: Moment }
 
-fn add(folder: Path, file: Path?) {
+fn apply_batch(action: Action, folder: Path, file: Path?) {
   // A batch has one commit, which no refusal comes before, and is only acknowledged after it.
   claim flight_store.Store.commit.calls.size <= 1
-  claim before flight_store.Store.commit(_) { flight_store.Store.add never failed }
-  claim before flight_store.Store.add(_, _, _) { flight_store.Store.commit never called }
+  claim before flight_store.Store.commit(_) { flight_store.Store.apply never failed }
+  claim before flight_store.Store.apply(_, _, _, _) { flight_store.Store.commit never called }
   claim before Console.print(_) { flight_store.Store.commit returned _ }
 
   // That commit has every bird's rows.
   claim before flight_store.Store.commit(_) {
     last batch.read returned rows and every name, positions in rows.by_bird {
-      flight_store.Store.add(_, name, positions) returned _
+      flight_store.Store.apply(_, action, name, positions) returned _
     }
   }
 
@@ -91,17 +94,30 @@ fn add(folder: Path, file: Path?) {
 
   // The input is read before the store is locked, so that a slow pipe holds nobody up.
   batch.Batch { by_bird, size } = batch.read(io.reader_or_stdin(file))
-  var store = flight_store.open(folder, :writing), added = 0
+  var store = flight_store.open(folder, :writing), total = Tally {}
   for name, positions in take by_bird {
-    added += store.add(name, positions) catch leaf.Conflict(conflict) {
-      fail InTwoPlaces { name, time: conflict.time }
+    tally = store.apply(action, name, positions) catch failure {
+      match failure {
+        leaf.Conflict(conflict) => fail InTwoPlaces { name, time: conflict.time }
+        leaf.Missing(missing) => fail NoSuchPosition { name, time: missing.time }
+        pager.Damaged(damage) => fail damage
+        io.Error(error) => fail error
+      }
     }
+
+    total.changed += tally.changed
+    total.withdrawn += tally.withdrawn
   }
 
   store.commit()
-  Console.print(
-    "added {added.with_noun("position", "positions")}, skipped {(size - added).with_noun("repeat", "repeats")}"
-  )
+  Console.print(acknowledgment(action, size, total))
+}
+
+fn acknowledgment(action: Action, rows: Size, tally: Tally) -> Text {
+  changed = tally.changed.with_noun("position", "positions")
+  repeats = (rows - tally.changed - tally.withdrawn).with_noun("repeat", "repeats")
+  line = "{action.past_tense} {changed}, skipped {repeats}"
+  if tally.withdrawn == 0 { line } else { "{line} and {tally.withdrawn.with_commas()} withdrawn" }
 }
 
 fn check(store: flight_store.Store) {
@@ -122,7 +138,9 @@ fn run(command: Command) {
       leaf_capacity: options.leaf_size,
       fanout: spatial.max_fanout,
     })
-    :add(store, file) => add(store.path(), file?.path())
+    :add(store, file) => apply_batch(:add, store.path(), file?.path())
+    :withdraw(store, file) => apply_batch(:withdraw, store.path(), file?.path())
+    :withdrawn(store, bird) => report.withdrawn(open_to_read(store), bird)
     :birds(store) => report.birds(open_to_read(store))
     :track(store, bird, options) =>
       report.track(open_to_read(store), bird, period(options.since, options.until))
@@ -160,6 +178,8 @@ fn main() -> u8 {
       batch.InvalidRow(row) => complain(:refused, "line {row.line}: {row.problem}")
       InTwoPlaces(bird) =>
         complain(:refused, "{bird.name} can't be in two places at {time.Timestamp.of(bird.time)}")
+      NoSuchPosition(bird) =>
+        complain(:refused, "no such position: {bird.name} at {time.Timestamp.of(bird.time)}")
       report.UnknownBird(bird) => complain(:refused, "there's no bird named {bird.name}")
       io.Error(error) => complain(:file, error.unquoted())
       pager.Damaged(damage) => complain(:damage, "page {damage.page} is damaged: {damage.problem}")

@@ -167,6 +167,7 @@ const whole_state: List<Text> = [
   "birds db",
   "track db stork",
   "crossings db --area -180,-90,180,90",
+  "withdrawn db",
 ]
 
 fn saved_pages() -> List<u8> {
@@ -520,5 +521,74 @@ test "a malformed row is reported before an unfinished last line" with scenarios
       == failure(1, "line 3: an unquoted cell contains a quote")
     expect run_command("add db", input: "bird,time,lat\ntern,2026")
       == failure(1, "line 1: the header has no column named lon")
+  })
+}
+
+fn rows(lines: [Text]) -> Text {
+  "bird,time,lat,lon\n" + lines.map(line => "{line}\n").join("")
+}
+
+const crane_rows: List<Text> = ["crane,2026-04-01T08:00:00Z,5,5", "crane,2026-04-01T09:00:00Z,5,5"]
+
+test "a bird whose track is withdrawn is unknown until it has a position again" with scenarios {
+  with_store(() => {
+    expect output("withdrawn db") == rows([])
+    expect output("withdraw db", output("track db crane"))
+      == "withdrew 2 positions, skipped 0 repeats\n"
+    expect output("add db spring.csv") == "added 0 positions, skipped 5 repeats and 2 withdrawn\n"
+
+    expect output("birds db").lines()[1..] == ["stork,2026-04-01T00:00:00Z,2026-04-02T09:00:00Z"]
+    expect run_command("track db crane") == failure(1, "there's no bird named crane")
+    expect output("check db").starts_with("ok: 1 bird, 5 positions, 3 leaves, ")
+    expect output("withdrawn db crane") == rows(crane_rows)
+    expect output("withdrawn db stork") == rows([])
+    expect run_command("withdrawn db dodo") == failure(1, "there's no bird named dodo")
+
+    _ = output("add db", rows(["crane,2026-04-01T08:00:00Z,6,6"]))
+    expect output("track db crane").lines()[1..] == ["crane,1,2026-04-01T08:00:00Z,6,6"]
+  })
+}
+
+test "one time may have many withdrawn positions, which conflict with nothing" with scenarios {
+  fixes = ["-10,0", "-2,-180", "-2,9", "-2,10", "-2,180", "3,0"].map(
+    place => "tern,2026-04-01T00:00:00Z,{place}"
+  )
+  with_store(() => {
+    for index in [3, 0, 5, 1, 4, 2] {
+      expect output("add db", rows([fixes[index]])) == "added 1 position, skipped 0 repeats\n"
+      expect output("withdraw db", rows([fixes[index]]))
+        == "withdrew 1 position, skipped 0 repeats\n"
+    }
+
+    expect output("withdrawn db") == rows(fixes)
+    expect output("add db", rows(fixes + fixes))
+      == "added 0 positions, skipped 0 repeats and 12 withdrawn\n"
+  })
+}
+
+table Unknown     | text: Str                        | message: Str {
+  bird            | "dodo,2026-04-01T08:00:00Z,5,5"  | "no such position: dodo at 2026-04-01T08:00:00Z"
+  time            | "crane,2026-04-01T08:30:00Z,5,5" | "no such position: crane at 2026-04-01T08:30:00Z"
+  place           | "crane,2026-04-01T09:00:00Z,5,6" | "no such position: crane at 2026-04-01T09:00:00Z"
+  withdrawn_place | "crane,2026-04-01T08:00:00Z,6,5" | "no such position: crane at 2026-04-01T08:00:00Z"
+}
+
+test "a row that names no position refuses the whole batch" with scenarios {
+  with_store(() => {
+    _ = output("withdraw db", rows(crane_rows[..1]))
+    pages = saved_pages()
+    for row in Unknown.all {
+      expect run_command("withdraw db", input: "{spring}{row.text}\n") == failure(1, row.message)
+    }
+
+    expect run_command("withdraw db", input: spring.trim_end()) == cut_short(8)
+    expect saved_pages() == pages
+  })
+}
+
+test "whatever fails, a withdrawal that frees leaves is all done or not at all" with scenarios {
+  with_store(() => {
+    write_file("bad.csv", rows(crane_rows) + "stork,2026-04-01T07:00:00Z,10,10\n")
+    check_all_or_nothing("withdraw db bad.csv", reads: whole_state)
   })
 }

@@ -14,6 +14,8 @@ pub fn birds(store: Store) {
   print_table(["bird", "first", "last"], add_row => {
     for name in store.roster.names.sorted() {
       bird = store.roster.find(name) else panic("each of the roster's names has an id")
+      if not store.has_chain(bird) { continue }
+
       first = Cursor(store, bird, region.earliest).position()
       last = Cursor(store, bird, region.latest).position()
       add_row([name, time_cell(first.time), time_cell(last.time)])
@@ -23,11 +25,27 @@ pub fn birds(store: Store) {
 
 pub fn track(store: Store, name: Str, period: Period) {
   bird = store.roster.find(name) else fail UnknownBird { name }
+  if not store.has_chain(bird) { fail UnknownBird { name } }
+
   print_table(["bird", "journey", "time", "lat", "lon"], add_row => {
     walk.track(store, bird, period, (journey, position) => {
       (time, lat, lon) = position_cells(position)
       add_row([name, "{journey}", time, lat, lon])
     })
+  })
+}
+
+// Lists one bird's withdrawn positions, or every bird's.
+pub fn withdrawn(store: Store, wanted: Text?) {
+  names: List<Text> = if wanted is some(name) { [name] } else { store.roster.names.sorted() }
+  ids = names.map(name => store.roster.find(name) else fail UnknownBird { name })
+  print_table(["bird", "time", "lat", "lon"], add_row => {
+    for bird in ids {
+      store.withdrawn.list(store.pages, bird, position => {
+        (time, lat, lon) = position_cells(position)
+        add_row([store.roster.names[bird], time, lat, lon])
+      })
+    }
   })
 }
 

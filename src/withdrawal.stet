@@ -1,8 +1,7 @@
 // Moves positions between a bird's chain and the tree of those that are withdrawn.
 part of flight_store
 
-// Takes positions out of use, and returns how many weren't withdrawn already. If it fails, drop the
-// store without committing.
+// Takes positions out of use, and returns how many weren't withdrawn already.
 pub fn Store.withdraw(edit self, name: Str, positions: [Position]) -> Size {
   if positions.is_empty() { return 0 }
 
