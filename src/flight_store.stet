@@ -77,6 +77,7 @@ pub fn Store.commit(take self) {
 pub table Action | past_tense: Str {
   add            | "added"
   withdraw       | "withdrew"
+  restore        | "restored"
 }
 
 // How many rows took effect, and how many `add` skipped as withdrawn. The rest were repeats.
@@ -92,10 +93,12 @@ pub fn Store.apply(
 ) -> Tally {
   claim if succeeds and action is :add { Store.add(_, name, positions) returned _ }
   claim if succeeds and action is :withdraw { Store.withdraw(_, name, positions) returned _ }
+  claim if succeeds and action is :restore { Store.restore(_, name, positions) returned _ }
 
   match action {
     :add => @add(name, positions)
     :withdraw => Tally { changed: @withdraw(name, positions) }
+    :restore => Tally { changed: @restore(name, positions) }
   }
 }
 

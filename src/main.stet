@@ -20,6 +20,7 @@ type Command =
   | init(store: cli.File, Init)                 // make an empty store in a folder
   | add(store: cli.File, file: cli.File?)       // add CSV with the columns bird, time, lat and lon
   | withdraw(store: cli.File, file: cli.File?)  // take the positions in such CSV out of use
+  | restore(store: cli.File, file: cli.File?)   // put withdrawn positions back in use
   | withdrawn(store: cli.File, bird: Text?)     // list the withdrawn positions
   | birds(store: cli.File)                      // list the birds
   | track(store: cli.File, bird: Text, Track)   // print one bird's positions
@@ -140,6 +141,7 @@ fn run(command: Command) {
     })
     :add(store, file) => apply_batch(:add, store.path(), file?.path())
     :withdraw(store, file) => apply_batch(:withdraw, store.path(), file?.path())
+    :restore(store, file) => apply_batch(:restore, store.path(), file?.path())
     :withdrawn(store, bird) => report.withdrawn(open_to_read(store), bird)
     :birds(store) => report.birds(open_to_read(store))
     :track(store, bird, options) =>

@@ -563,6 +563,8 @@ test "one time may have many withdrawn positions, which conflict with nothing" w
     expect output("withdrawn db") == rows(fixes)
     expect output("add db", rows(fixes + fixes))
       == "added 0 positions, skipped 0 repeats and 12 withdrawn\n"
+    expect run_command("restore db", input: rows(fixes[..2]))
+      == failure(1, "tern can't be in two places at 2026-04-01T00:00:00Z")
   })
 }
 
@@ -577,18 +579,69 @@ test "a row that names no position refuses the whole batch" with scenarios {
   with_store(() => {
     _ = output("withdraw db", rows(crane_rows[..1]))
     pages = saved_pages()
+    command = each("withdraw db", "restore db")
     for row in Unknown.all {
-      expect run_command("withdraw db", input: "{spring}{row.text}\n") == failure(1, row.message)
+      expect run_command(command, input: "{spring}{row.text}\n") == failure(1, row.message)
     }
 
-    expect run_command("withdraw db", input: spring.trim_end()) == cut_short(8)
+    expect run_command(command, input: spring.trim_end()) == cut_short(8)
     expect saved_pages() == pages
   })
 }
 
-test "whatever fails, a withdrawal that frees leaves is all done or not at all" with scenarios {
+test "whatever fails, a withdrawal or a restore is all done or not at all" with scenarios {
   with_store(() => {
     write_file("bad.csv", rows(crane_rows) + "stork,2026-04-01T07:00:00Z,10,10\n")
-    check_all_or_nothing("withdraw db bad.csv", reads: whole_state)
+    action = each(Action.withdraw, Action.restore)
+    if action is :restore { _ = output("withdraw db bad.csv") }
+    check_all_or_nothing("{action.name} db bad.csv", reads: whole_state)
+  })
+}
+
+test "a withdrawal or a restore takes turns with another command" with scenarios {
+  (first, second) = each(
+    ("withdraw db spring.csv", "restore db spring.csv"),
+    ("withdraw db late.csv", "add db late.csv"),
+    ("restore db spring.csv", "withdrawn db"),
+  )
+  with_store(() => {
+    _ = output("withdraw db", rows(crane_rows))
+    check_concurrent(first, second, reads: whole_state)
+  })
+}
+
+test "wild fixes are withdrawn, kept out, corrected and restored" with scenarios {
+  wild_stork = "stork,2026-04-01T07:00:00Z,0,0"
+  first_crane = "crane,2026-04-01T00:00:00Z,37,-7"
+  wild_crane = "crane,2026-04-01T04:00:00Z,37,-6.3"
+  tern = "tern,2026-04-01T05:00:00Z,37,-6.4"
+  sent = rows([
+    "stork,2026-04-01T06:00:00Z,37,-7",
+    wild_stork,
+    "stork,2026-04-01T08:00:00Z,37,-6",
+    first_crane,
+    wild_crane,
+    "crane,2026-04-01T08:00:00Z,37,-6",
+    tern,
+  ])
+  bad = rows([tern, wild_stork, wild_crane, "stork,2026-04-01T09:00:00+02:00,0.0,0.00"])
+  scenarios.run(main, autostart: false, () => {
+    _ = output("init db")
+    expect output("add db", sent) == "added 7 positions, skipped 0 repeats\n"
+    write_file("bad.csv", bad)
+    expect output("withdraw db bad.csv") == "withdrew 3 positions, skipped 1 repeat\n"
+    expect output("crossings db --area -6.5,36.9,-6.2,37.1").lines()[1..]
+      == ["1,stork,2026-04-01T07:00:00Z,2026-04-01T07:36:00Z,0"]
+    expect output("add db", sent + "stork,2026-04-01T07:00:00Z,37.05,-6.4\n")
+      == "added 1 position, skipped 4 repeats and 3 withdrawn\n"
+
+    pages = saved_pages()
+    expect run_command("restore db", input: rows([wild_crane, wild_stork]))
+      == failure(1, "stork can't be in two places at 2026-04-01T07:00:00Z")
+    expect saved_pages() == pages
+
+    expect output("restore db", rows([tern, first_crane]))
+      == "restored 1 position, skipped 1 repeat\n"
+    expect output("withdrawn db") == rows([wild_crane, wild_stork])
   })
 }

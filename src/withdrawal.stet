@@ -12,6 +12,25 @@ pub fn Store.withdraw(edit self, name: Str, positions: [Position]) -> Size {
   removed
 }
 
+// Puts withdrawn positions back in use, and returns how many weren't in use already.
+pub fn Store.restore(edit self, name: Str, positions: [Position]) -> Size {
+  if positions.is_empty() { return 0 }
+
+  bird = @roster.find(name) else fail leaf.Missing { time: positions[0].time }
+  found = @withdrawn.among(@pages, bird, positions)
+  @require_in_use(bird, sorted_except(positions, found))
+
+  var returning = found.keys()
+  returning.sort_by_int(position => position.time.micros())
+  @withdrawn.update(edit @pages, :remove, bird, returning)
+  @put_in_chain(bird, returning)
+}
+
+fn Store.require_in_use(self, bird: BirdId, sorted: [Position]) {
+  var done = 0
+  while done < sorted.size { done += @holder_of(bird, sorted[done..]).count }
+}
+
 // Says whether any of the bird's positions is in use. Only a withdrawal can leave it with none.
 pub fn Store.has_chain(self, bird: BirdId) -> Bool {
   @withdrawn.is_empty() or @directory.find(@pages, bird, region.latest) is not none
