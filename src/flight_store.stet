@@ -9,7 +9,7 @@ import ./pager { Damaged, PageId, Pager }
 import ./position { Position }
 import ./region
 import ./roster { BirdId, BirdName, Roster }
-import ./spatial { SpatialTree }
+import ./spatial { Placement, SpatialTree }
 import ./withdrawn { Withdrawn }
 
 // These are fixed when a store is made. The saved bounds depend on `max_silence`.
@@ -108,7 +108,7 @@ pub fn Store.add(edit self, name: BirdName, take positions: List<Position>) -> T
   claim if succeeds and not positions.is_empty() {
     last Roster.enroll(name: name) returned id
       and last Withdrawn.among(_, _, id, positions) returned skipped
-      and last Store.put_in_chain(_, whose, sorted) returned _
+      and last Store.put_in_chain(_, whose, sorted, _) returned _
       and whose == id
       and is_permutation(sorted, positions.filter(position => not skipped.has(position)))
   }
@@ -118,17 +118,18 @@ pub fn Store.add(edit self, name: BirdName, take positions: List<Position>) -> T
   bird = @roster.enroll(edit @pages, name)
   (size, skipped) = (positions.size, @withdrawn.among(@pages, bird, positions))
   arriving = sorted_except(positions, skipped)
-  Tally { changed: @put_in_chain(bird, arriving), withdrawn: size - arriving.size }
+  Tally { changed: @put_in_chain(bird, arriving, :best_fit), withdrawn: size - arriving.size }
 }
 
 // Returns how many of the positions were new to the chain.
-fn Store.put_in_chain(edit self, bird: BirdId, sorted: [Position]) -> Size {
+fn Store.put_in_chain(edit self, bird: BirdId, sorted: [Position], placement: Placement) -> Size {
   proved require every j in 0..sorted.size {
     every i in 0..j { sorted[i].time <= sorted[j].time }
   }
 
   claim if succeeds and not sorted.is_empty() {
-    Store.start_chain(_, bird, sorted) returned _ or Store.extend_chain(_, bird, sorted) returned _
+    Store.start_chain(_, bird, sorted) returned _
+      or Store.extend_chain(_, bird, sorted, _) returned _
   }
 
   // A bird that the directory knows never gets a second chain.
@@ -138,11 +139,11 @@ fn Store.put_in_chain(edit self, bird: BirdId, sorted: [Position]) -> Size {
 
   if sorted.is_empty() { return 0 }
   if @directory.find(@pages, bird, head_time) is none { return @start_chain(bird, sorted) }
-  @extend_chain(bird, sorted)
+  @extend_chain(bird, sorted, placement)
 }
 
 // Shares the positions out among the bird's leaves.
-fn Store.extend_chain(edit self, bird: BirdId, sorted: [Position]) -> Size {
+fn Store.extend_chain(edit self, bird: BirdId, sorted: [Position], placement: Placement) -> Size {
   proved require every j in 0..sorted.size {
     every i in 0..j { sorted[i].time <= sorted[j].time }
   }
@@ -152,7 +153,7 @@ fn Store.extend_chain(edit self, bird: BirdId, sorted: [Position]) -> Size {
   }
 
   // A leaf keeps its page, its links and its positions, and gains only some of these.
-  claim before Store.save_leaf(_, home, grown, _) {
+  claim before Store.save_leaf(_, home, grown, _, _) {
     last Store.leaf_for returned found
       and home == found.0
       and (grown.bird, grown.previous, grown.next) == (bird, found.1.previous, found.1.next)
@@ -163,7 +164,7 @@ fn Store.extend_chain(edit self, bird: BirdId, sorted: [Position]) -> Size {
   }
 
   // It still ends before the next leaf begins.
-  claim before Store.save_leaf(_, _, grown, next) {
+  claim before Store.save_leaf(_, _, grown, next, _) {
     last Store.leaf_for returned found
       and last Store.position_after(current: found.1) returned next
       and every position in grown.positions {
@@ -173,7 +174,7 @@ fn Store.extend_chain(edit self, bird: BirdId, sorted: [Position]) -> Size {
 
   // Only a chain's first leaf gains a position at its front, so none reaches into the one before
   // it.
-  claim before Store.save_leaf(_, _, grown, _) {
+  claim before Store.save_leaf(_, _, grown, _, _) {
     last Store.leaf_for returned found
       and (grown.previous is none or found.1.positions[0].time <= grown.positions[0].time)
   }
@@ -199,7 +200,7 @@ fn Store.extend_chain(edit self, bird: BirdId, sorted: [Position]) -> Size {
     if merged.size == target.positions.size { continue }
 
     added += merged.size - target.positions.size
-    @save_leaf(page, Leaf { ..target, positions: merged }, following)
+    @save_leaf(page, Leaf { ..target, positions: merged }, following, placement)
   }
 
   added
@@ -221,7 +222,7 @@ spec fn is_kept(bird: BirdId, position: Position) -> Bool {
   any Store.leaf_for(_, _, _) returned found {
     found.1.bird == bird and found.1.positions.has(position)
   }
-    or any Store.save_leaf(_, _, grown, _) returned _ {
+    or any Store.save_leaf(_, _, grown, _, _) returned _ {
       grown.bird == bird and grown.positions.has(position)
     }
 }
@@ -233,7 +234,7 @@ pub const head_time = region.earliest
 fn Store.start_chain(edit self, bird: BirdId, sorted: [Position]) -> Size {
   // The new chain has just these positions.
   claim if succeeds {
-    last Store.save_leaf(_, _, first, _) returned _
+    last Store.save_leaf(_, _, first, _, _) returned _
       and first.bird == bird
       and first.previous is none
       and first.next is none
@@ -246,19 +247,25 @@ fn Store.start_chain(edit self, bird: BirdId, sorted: [Position]) -> Size {
   @directory.insert(edit @pages, directory.Entry { bird, since: head_time, page })
 
   // allow(slow-guard): checking the order costs less than the merge that made it.
-  @save_leaf(page, Leaf { bird, positions }, none)
+  @save_leaf(page, Leaf { bird, positions }, none, :best_fit)
   added
 }
 
 // Stores a leaf that has gained positions. What doesn't fit goes into new leaves, linked in after
 // it.
-fn Store.save_leaf(edit self, page: PageId, grown: Leaf, following: Position?) {
+fn Store.save_leaf(
+  edit self,
+  page: PageId,
+  grown: Leaf,
+  following: Position?,
+  placement: Placement,
+) {
   claim before divide(_, home, whole, _) { home == page and whole == grown }
 
   // Each part is stored under bounds that take in the flight to the next leaf.
   claim if succeeds {
     last divide returned parts and every index, part in parts {
-      Store.save_part(_, part, position_after_part(parts, index, following)) returned _
+      Store.save_part(_, part, position_after_part(parts, index, following), _) returned _
     }
   }
 
@@ -274,15 +281,23 @@ fn Store.save_leaf(edit self, page: PageId, grown: Leaf, following: Position?) {
   }
 
   parts = divide(edit @pages, page, grown, @settings.leaf_capacity)
+
+  // A first leaf may have grown at its front, so what stays in its page can be far from where it
+  // was.
+  has_moved = grown.previous is none and parts.size > 1
   for index, part in parts {
     invariant every done in 0..index {
-      Store.save_part(_, parts[done], position_after_part(parts, done, following)) returned _
+      Store.save_part(_, parts[done], position_after_part(parts, done, following), _) returned _
     }
 
     invariant every done in 1..index { Directory.insert(entry: parts[done].entry()) returned _ }
 
     if index > 0 { @directory.insert(edit @pages, part.entry()) }
-    @save_part(part, position_after_part(parts, index, following))
+    @save_part(
+      part,
+      position_after_part(parts, index, following),
+      if has_moved { :best_fit } else { placement },
+    )
   }
 
   // The next leaf is read only now, since the spatial tree may just have given it a new parent.
@@ -291,7 +306,7 @@ fn Store.save_leaf(edit self, page: PageId, grown: Leaf, following: Position?) {
   }
 }
 
-fn Store.save_part(edit self, part: Part, following: Position?) {
+fn Store.save_part(edit self, part: Part, following: Position?, placement: Placement) {
   claim if succeeds {
     SpatialTree.put(
       _,
@@ -299,6 +314,7 @@ fn Store.save_part(edit self, part: Part, following: Position?) {
       part.page,
       part.leaf,
       part.leaf.bounds(following, @settings.max_silence),
+      _,
     ) returned _
   }
 
@@ -307,6 +323,7 @@ fn Store.save_part(edit self, part: Part, following: Position?) {
     part.page,
     part.leaf,
     part.leaf.bounds(following, @settings.max_silence),
+    placement,
   )
 }
 

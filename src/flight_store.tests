@@ -1,3 +1,4 @@
+import random
 import system { FakeDisk }
 import ./audit
 import ./position { Degrees }
@@ -164,4 +165,31 @@ test "a withdrawn position of no bird is damage, and so is a bird with no positi
     store.withdrawn.update(edit store.pages, :remove, 1, tern_at([0]))
     expect audit.check(store) fails Damaged { problem: "a bird has no chain", .. }
   }
+}
+
+type Pattern = scattered | start | middle | end | everything
+
+test "withdrawing and restoring the same positions soon stops growing the store" {
+  var store = small_store(10m), rng = random.new(1), chosen = Map<Text, List<Position>>()
+  pattern = each(Pattern.all)
+  for bird in Bird.all {
+    positions = List.filled_by(60, time => at(time, Degrees(rng.below(90)), Degrees(rng.below(90))))
+    _ = store.add(bird.name, positions)
+    chosen[bird.name] = match pattern {
+      :scattered => positions.filter(position => position.lat > 60)
+      :start => copy positions[..20]
+      :middle => copy positions[20..40]
+      :end => copy positions[40..]
+      :everything => positions
+    }
+  }
+
+  var sizes = List<Size>()
+  for _ in 0..12 {
+    for name, positions in chosen { expect store.withdraw(name, positions) == positions.size }
+    for name, positions in chosen { expect store.restore(name, positions) == positions.size }
+    sizes.push(store.pages.page_count)
+  }
+
+  expect sizes[4..] == List.filled(8, audit.check(store).pages)
 }

@@ -69,6 +69,10 @@ spec fn is_reparented(page: PageId, leaf: Leaf) -> Bool {
   last Pager.load<Leaf>(page: page) returned was and differ_only_in_parent(leaf, was)
 }
 
+// Where a changed leaf is filed. It may fit better elsewhere, but each move can split a node, and
+// nodes aren't merged. So a change that can be made and undone forever has to leave it where it is.
+pub type Placement = best_fit | same_parent
+
 // Stores a new or changed leaf, and files it under its bounds.
 pub fn SpatialTree.put(
   edit self,
@@ -76,6 +80,7 @@ pub fn SpatialTree.put(
   page: PageId,
   take leaf: Leaf,
   bounds: Bounds,
+  placement: Placement = :best_fit,
 ) {
   // The leaf is stored, and the tree changes nothing in this or any other leaf but its parent.
   claim if succeeds {
@@ -88,7 +93,7 @@ pub fn SpatialTree.put(
     (home == page and differ_only_in_parent(stored, leaf)) or is_reparented(home, stored)
   }
 
-  (parent, node) = @choose_parent(edit pages, Child { bounds, page }, leaf.parent)
+  (parent, node) = @choose_parent(edit pages, Child { bounds, page }, leaf.parent, placement)
   leaf.parent = parent
   pages.store(page, leaf)
   @save(edit pages, parent, node)
@@ -110,19 +115,22 @@ pub fn SpatialTree.remove(edit self, edit pages: Pager, page: PageId, parent: Pa
   if @root == parent_page { @root = none } else { @remove(edit pages, parent_page, node.parent) }
 }
 
-// Returns the page that should hold the leaf's bounds, and its node with those bounds in it. A leaf
-// that has changed may fit better elsewhere, so it leaves its old parent, unless it's the only
-// child.
+// Returns the page that should hold the leaf's bounds, and its node with those bounds in it. An
+// only child never leaves its parent.
 fn SpatialTree.choose_parent(
   edit self,
   edit pages: Pager,
   leaf: Child,
   old_parent: PageId?,
+  placement: Placement,
 ) -> (PageId, Node) {
   if old_parent is some(old_page) {
     var old_node = pages.load<Node>(old_page)
     slot = old_node.slot_of(leaf.page)
-    if old_node.children.size == 1 { return (old_page, Node { ..old_node, children: [leaf] }) }
+    if placement is :same_parent or old_node.children.size == 1 {
+      old_node.children[slot] = leaf
+      return (old_page, old_node)
+    }
 
     _ = old_node.children.remove(slot)
     @save(edit pages, old_page, old_node)

@@ -25,7 +25,7 @@ fn SpatialTree.discard(edit self, edit pages: Pager, page: PageId) {
   pages.free(page)
 }
 
-type Step = add(Corner) | change(leaf: u8, Corner) | remove(leaf: u8)
+type Step = add(Corner) | change(leaf: u8, Corner, Placement) | remove(leaf: u8)
 
 test "a search matches a scan, as leaves are added, changed and removed" (
   steps: List<Step>,
@@ -39,10 +39,16 @@ test "a search matches a scan, as leaves are added, changed and removed" (
         tree.put(edit pages, page, Leaf { bird: 0, positions: [at(0, 0, 0)] }, box_at(place))
         leaves.push(Child { bounds: box_at(place), page })
       }
-      :change(choice, place) => if not leaves.is_empty() {
+      :change(choice, place, placement) => if not leaves.is_empty() {
         edit changed = leaves[choice % leaves.size]
         changed.bounds = box_at(place)
-        tree.put(edit pages, changed.page, pages.load<Leaf>(changed.page), changed.bounds)
+        tree.put(
+          edit pages,
+          changed.page,
+          pages.load<Leaf>(changed.page),
+          changed.bounds,
+          placement,
+        )
       }
       :remove(choice) => if not leaves.is_empty() {
         tree.discard(edit pages, leaves.remove(choice % leaves.size).page)

@@ -23,7 +23,7 @@ pub fn Store.restore(edit self, name: Str, positions: [Position]) -> Size {
   var returning = found.keys()
   returning.sort_by_int(position => position.time.micros())
   @withdrawn.update(edit @pages, :remove, bird, returning)
-  @put_in_chain(bird, returning)
+  @put_in_chain(bird, returning, :same_parent)
 }
 
 fn Store.require_in_use(self, bird: BirdId, sorted: [Position]) {
@@ -79,7 +79,7 @@ fn Store.holder_of(self, bird: BirdId, sorted: [Position]) -> Holder {
 // A leaf isn't merged with another, however few positions it keeps, so it has room to restore them.
 fn Store.shrink_leaf(edit self, page: PageId, was: Leaf, kept: [Position], following: Position?) {
   shrunk = Leaf { ..was, positions: kept }
-  @save_part(Part { page, leaf: shrunk }, following)
+  @save_part(Part { page, leaf: shrunk }, following, :same_parent)
 
   // Its key and the flight from the leaf before both depend on its first position.
   if was.previous is some(previous) and kept[0] != was.positions[0] {
@@ -107,7 +107,7 @@ fn Store.drop_leaf(edit self, page: PageId, gone: Leaf, following: Position?) {
 
 // Gives the leaf at `page` a new last flight, which ends at `following`, in the leaf at `next`.
 fn Store.link_forward(edit self, page: PageId, next: PageId?, following: Position?) {
-  @save_part(Part { page, leaf: Leaf { ..@pages.load<Leaf>(page), next } }, following)
+  @save_part(Part { page, leaf: Leaf { ..@pages.load<Leaf>(page), next } }, following, :same_parent)
 }
 
 fn Store.change_key(edit self, page: PageId, was: Leaf, now: Leaf) {
