@@ -167,6 +167,86 @@ test "a withdrawn position of no bird is damage, and so is a bird with no positi
   }
 }
 
+test "each position is in use or withdrawn, exactly once, as runs of them come and go" (
+  steps: List<(Action, Bird, u8, u8, Bool)>,
+) {
+  var store = small_store(10m), is_in_use = Map<(Bird, Int), Bool>()
+  for (action, bird, start, length, reopens) in steps {
+    times = List
+      .filled_by(length % 16, index => Int(start % 24) + index)
+      .filter(time => action is :add or is_in_use.has((bird, time)))
+    _ = store.apply(action, bird.name, times.map(time => place_of(bird, time)))
+    for time in times {
+      is_in_use[(bird, time)] = if action is :add {
+        is_in_use.get((bird, time)) else true
+      } else {
+        action is :restore
+      }
+    }
+
+    if reopens {
+      store.commit()
+      store = open("store", :writing)
+    }
+
+    expect audit.check(store).positions == is_in_use.count((_, is_used) => is_used)
+  }
+
+  for bird in Bird.all {
+    id = store.roster.find(bird.name) else continue
+    var found = store.track(bird.name).map(row => (row.1, true))
+    store.withdrawn.list(store.pages, id, position => found.push((position, false)))
+    expected = is_in_use.keys()
+      .filter(key => key.0 == bird)
+      .map(key => (place_of(bird, key.1), is_in_use[key]))
+    expect found.sorted_by(row => row.0.time) == expected.sorted_by(row => row.0.time)
+  }
+}
+
+data RootBeforeWithdrawals is Bytes {
+  settings: Settings,
+  last_roster_page: PageId?,
+  directory: Directory,
+  spatial: SpatialTree,
+}
+
+test "a store from before withdrawals takes them" {
+  var store = small_store(10m)
+  _ = store.add("tern", tern_at([0, 1, 2, 3]))
+  store.commit()
+
+  var pages = pager.open("store", :writing)
+  Root { settings, last_roster_page, directory, spatial, .. } = pages.load<Root>(pager.root_page)
+  pages.store(pager.root_page, RootBeforeWithdrawals {
+    settings,
+    last_roster_page,
+    directory,
+    spatial,
+  })
+
+  pages.commit()
+
+  store = open("store", :writing)
+  expect store.withdraw("tern", tern_at([2, 3])) == 2
+  expect store.restore("tern", tern_at([3])) == 1
+  expect audit.check(store).positions == 3
+}
+
+test "the roster can grow while earlier pages are free" {
+  var store = small_store(10m)
+  positions = tern_at(List.filled_by(30, time => time))
+  _ = store.add("tern", positions)
+  _ = store.withdraw("tern", positions)
+  _ = store.add("a".repeat(20 * pager.page_size), tern_at([0]))
+  _ = store.restore("tern", positions)
+  _ = store.withdraw("tern", positions)
+  expect store.pages.count_free() > 1
+
+  _ = store.add("b".repeat(2 * pager.page_size), tern_at([0]))
+  store.commit()
+  expect audit.check(open("store", :reading)).birds == 2
+}
+
 type Pattern = scattered | start | middle | end | everything
 
 test "withdrawing and restoring the same positions soon stops growing the store" {

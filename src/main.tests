@@ -3,7 +3,7 @@ import server/scenarios {
   CommandResult, check_all_or_nothing, check_concurrent, read_file_bytes, remove_file, run_command,
   set_disk_fault, write_file,
 }
-import ./model { Question, Sighting }
+import ./model { History, Question, Sighting }
 import ./samples { minute }
 
 // The stork flies north-east, and is then silent for a day. The crane rests at 5, 5.
@@ -643,5 +643,65 @@ test "wild fixes are withdrawn, kept out, corrected and restored" with scenarios
     expect output("restore db", rows([tern, first_crane]))
       == "restored 1 position, skipped 1 repeat\n"
     expect output("withdrawn db") == rows([wild_crane, wild_stork])
+  })
+}
+
+// Drawn sightings would seldom match, so a batch picks most of its rows from those that were added.
+// A rival is one of those in another place.
+data Step { action: Action, picks: List<u8>, rival: (u8, model.Row)? }
+
+fn Step.batch(self, known: [Sighting]) -> List<Sighting> {
+  if known.is_empty() { return [] }
+
+  var picked = @picks.map(pick => known[pick % known.size])
+  if @rival is some((pick, row)) { picked.push(Sighting { ..known[pick % known.size], row }) }
+  picked
+}
+
+fn csv_of(sightings: [Sighting]) -> Text {
+  rows(sightings.map(seen => "{seen.bird.name},{cells(seen)}"))
+}
+
+fn expect_model_batch(edit history: History, action: Action, sightings: [Sighting]) {
+  pages = saved_pages()
+  result = run_command("{action.name} db", input: csv_of(sightings))
+  match history.apply(action, sightings) {
+    :acknowledged(line) => expect result == CommandResult { exit_code: 0, stdout: "{line}\n" }
+    :refused(reasons) => {
+      expect reasons.map(reason => failure(1, reason)).has(result)
+      expect saved_pages() == pages
+    }
+  }
+}
+
+test "after any batches, a store answers as a new one would that has just the positions in use" (
+  sightings: List<Sighting>,
+  steps: [Step; 10],
+  query: Query,
+) with scenarios {
+  scenarios.run(main, autostart: false, () => {
+    for store in ["db", "new"] {
+      _ = output("init {store} --leaf-size 2 --max-silence {model.silent_minutes}m")
+    }
+
+    var history = History {}
+    expect_model_batch(edit history, :add, model.without_conflicts(sightings))
+    for step in steps {
+      expect_model_batch(edit history, step.action, step.batch(history.is_in_use.keys()))
+    }
+
+    expect output("withdrawn db") == csv_of(history.withdrawn())
+    expect_model_search(history.in_use(), query)
+
+    _ = output("add new", csv_of(history.in_use()))
+    expect output("check db").split(',').list()[..2] == output("check new").split(',').list()[..2]
+    for command in [
+      "birds db",
+      "track db crane",
+      "track db tern",
+      "journeys db --area -180,-90,180,90",
+    ] {
+      expect run_command(command) == run_command(command.replace("db", "new"))
+    }
   })
 }

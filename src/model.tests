@@ -1,4 +1,6 @@
 // A slow model of what the queries should answer, which watches each bird fly.
+import time
+import ./flight_store { Action }
 import ./position { Degrees }
 import ./region { Area, Period, Region }
 import ./samples { minute }
@@ -138,4 +140,54 @@ pub fn Stay.journey(
 
 pub fn Stay.phase_of(self, seen: Sighting) -> Text {
   if seen.time() < @entered { "before" } else if seen.time() > @left { "after" } else { "inside" }
+}
+
+// Every sighting that was ever added, and whether it's in use.
+pub data History { is_in_use: Map<Sighting, Bool> = Map() }
+
+pub type Outcome = acknowledged(Text) | refused(reasons: List<Text>)
+
+pub fn History.in_use(self) -> List<Sighting> { @is_in_use.keys().filter(seen => @is_in_use[seen]) }
+
+pub fn History.withdrawn(self) -> List<Sighting> {
+  @is_in_use.keys()
+    .filter(seen => not @is_in_use[seen])
+    .sorted_by(seen => (seen.bird.name, seen.minute, seen.row, seen.column))
+}
+
+// Takes a batch a row at a time. A refusal lists each message that may be given for it.
+pub fn History.apply(edit self, action: Action, batch: [Sighting]) -> Outcome {
+  var after = copy self, changed = 0, repeats = 0, withdrawn = 0, reasons = List<Text>()
+  for seen in batch {
+    match (action, after.is_in_use.get(seen)) {
+      (:add, none) | (:restore, some(false)) | (:withdraw, some(true)) => {
+        after.is_in_use[seen] = action is not :withdraw
+        changed += 1
+      }
+      (:add, some(false)) => withdrawn += 1
+      (_, some(_)) => repeats += 1
+      (_, none) =>
+        reasons.push("no such position: {seen.bird.name} at {time.Timestamp.of(seen.time())}")
+    }
+  }
+
+  for seen in after.in_use() {
+    if after.in_use().count(other => (other.bird, other.minute) == (seen.bird, seen.minute)) > 1 {
+      reasons.push("{seen.bird.name} can't be in two places at {time.Timestamp.of(seen.time())}")
+    }
+  }
+
+  if not reasons.is_empty() { return :refused(reasons) }
+
+  self = after
+  verb = match action {
+    :add => "added"
+    :withdraw => "withdrew"
+    :restore => "restored"
+  }
+
+  var line = "{verb} {changed.with_noun("position", "positions")}"
+  line.add(", skipped {repeats.with_noun("repeat", "repeats")}")
+  if withdrawn > 0 { line.add(" and {withdrawn} withdrawn") }
+  :acknowledged(line)
 }
