@@ -10,7 +10,7 @@ import ./position { Position }
 import ./region
 import ./roster { BirdId, BirdName, Roster }
 import ./spatial { Placement, SpatialTree }
-import ./withdrawn { Withdrawn }
+import ./withdrawn { Update, Withdrawn }
 
 // These are fixed when a store is made. The saved bounds depend on `max_silence`.
 pub data Settings {
@@ -94,6 +94,12 @@ pub fn Store.apply(
   claim if succeeds and action is :add { Store.add(_, name, positions) returned _ }
   claim if succeeds and action is :withdraw { Store.withdraw(_, name, positions) returned _ }
   claim if succeeds and action is :restore { Store.restore(_, name, positions) returned _ }
+
+  // Only a withdrawal takes a position out of use, and only a restore ends that.
+  claim before Store.shorten_chain(_, _, _) { action is :withdraw }
+  claim before Withdrawn.update(_, _, update, _, _) {
+    action == if update is :insert { Action.withdraw } else { Action.restore }
+  }
 
   match action {
     :add => @add(name, positions)

@@ -144,10 +144,33 @@ pub fn without(stored: [Position], leaving: [Position]) -> List<Position> {
   require is_in_time_order(stored)
   require every i in 1..leaving.size { leaving[i - 1].time <= leaving[i].time }
 
+  // Just the named positions go, and it only refuses one that isn't stored.
+  claim succeeds == every position in leaving { stored.has(position) }
+  claim if succeeds { is_in_time_order(result) }
+  claim if succeeds {
+    every position: Position {
+      result.has(position) == (stored.has(position) and not leaving.has(position))
+    }
+  }
+
+  proof all_pairs_are_in_order(stored)
   var kept = List<Position>(), done = 0
-  for position in stored {
-    if leaving.get(done) != position { kept.push(position) }
-    while leaving.get(done) == position { done += 1 }
+  for index, position in stored {
+    invariant done <= leaving.size and is_in_time_order(kept)
+    invariant every i in 0..done { stored[..index].has(leaving[i]) }
+    invariant done == leaving.size or not stored[..index].has(leaving[done])
+    invariant every other: Position {
+      kept.has(other) == (stored[..index].has(other) and not leaving[..done].has(other))
+    }
+
+    start = done
+    while leaving.get(done) == position {
+      invariant start <= done <= leaving.size and every i in start..done { leaving[i] == position }
+
+      done += 1
+    }
+
+    if done == start { kept.push(position) }
   }
 
   if done < leaving.size { fail Missing { time: leaving[done].time } }

@@ -3,6 +3,18 @@ part of flight_store
 
 // Takes positions out of use, and returns how many weren't withdrawn already.
 pub fn Store.withdraw(edit self, name: Str, positions: [Position]) -> Size {
+  // The rows that weren't withdrawn yet, and no others, both leave the chain and enter the tree.
+  claim if succeeds and not positions.is_empty() {
+    @roster.find(name) is some(id)
+      and last Withdrawn.among(_, _, id, positions) returned repeats
+      and last Store.shorten_chain(_, whose, moved) returned _
+      and whose == id
+      and Withdrawn.update(_, _, Update.insert, id, moved) returned _
+      and every position: Position {
+        moved.has(position) == (positions.has(position) and not repeats.has(position))
+      }
+  }
+
   if positions.is_empty() { return 0 }
 
   bird = @roster.find(name) else fail leaf.Missing { time: positions[0].time }
@@ -14,6 +26,16 @@ pub fn Store.withdraw(edit self, name: Str, positions: [Position]) -> Size {
 
 // Puts withdrawn positions back in use, and returns how many weren't in use already.
 pub fn Store.restore(edit self, name: Str, positions: [Position]) -> Size {
+  // The rows that were withdrawn, and no others, both leave the tree and enter the chain.
+  claim if succeeds and not positions.is_empty() {
+    @roster.find(name) is some(id)
+      and last Withdrawn.among(_, _, id, positions) returned listed
+      and last Store.put_in_chain(_, whose, moved, _) returned _
+      and whose == id
+      and Withdrawn.update(_, _, Update.remove, id, moved) returned _
+      and every position: Position { moved.has(position) == listed.has(position) }
+  }
+
   if positions.is_empty() { return 0 }
 
   bird = @roster.find(name) else fail leaf.Missing { time: positions[0].time }
@@ -44,8 +66,25 @@ fn sorted_except(take positions: List<Position>, skipped: Set<Position>) -> List
 
 // Takes the positions out of the bird's leaves, and returns how many different ones there were.
 fn Store.shorten_chain(edit self, bird: BirdId, sorted: [Position]) -> Size {
+  claim if succeeds {
+    every position in sorted { is_taken_out(bird, position) }
+  }
+
+  // A leaf gains nothing, and loses no position but these.
+  claim before Store.drop_leaf(_, page, gone, following) {
+    is_as_read(page, gone, following) and every position in gone.positions { sorted.has(position) }
+  }
+
+  claim before Store.shrink_leaf(_, page, was, kept, following) {
+    is_as_read(page, was, following)
+      and every position in was.positions { kept.has(position) or sorted.has(position) }
+      and every position in kept { was.positions.has(position) }
+  }
+
   var removed = 0, done = 0
   while done < sorted.size {
+    invariant every i in 0..done { is_taken_out(bird, sorted[i]) }
+
     holder = @holder_of(bird, sorted[done..])
     done += holder.count
     removed += holder.leaf.positions.size - holder.others.size
@@ -59,6 +98,22 @@ fn Store.shorten_chain(edit self, bird: BirdId, sorted: [Position]) -> Size {
   removed
 }
 
+// Says whether the position was in one of the bird's leaves, which has been freed or saved without
+// it.
+spec fn is_taken_out(bird: BirdId, position: Position) -> Bool {
+  any Store.drop_leaf(_, _, gone, _) returned _ {
+    gone.bird == bird and gone.positions.has(position)
+  }
+    or any Store.shrink_leaf(_, _, was, kept, _) returned _ {
+      was.bird == bird and was.positions.has(position) and not kept.has(position)
+    }
+}
+
+spec fn is_as_read(page: PageId, target: Leaf, following: Position?) -> Bool {
+  last Store.holder_of returned holder
+    and (holder.page, holder.leaf, holder.following) == (page, target, following)
+}
+
 // A leaf that has the first `count` of some positions, and `others` besides. `following` is the
 // next leaf's first position.
 data Holder { page: PageId, leaf: Leaf, following: Position?, count: Size, others: List<Position> }
@@ -66,6 +121,24 @@ data Holder { page: PageId, leaf: Leaf, following: Position?, count: Size, other
 // Finds the leaf for the first of the positions, and fails unless it has all that belong there.
 fn Store.holder_of(self, bird: BirdId, sorted: [Position]) -> Holder {
   require sorted.size > 0
+  claim if succeeds {
+    last Store.leaf_for returned found
+      and found == (result.page, result.leaf)
+      and last Store.position_after(current: found.1) returned next
+      and next == result.following
+  }
+
+  claim if succeeds {
+    result.leaf.bird == bird
+      and 0 < result.count <= sorted.size
+      and every i in 0..result.count {
+        result.leaf.positions.has(sorted[i]) and not result.others.has(sorted[i])
+      }
+      and every position in result.leaf.positions {
+        result.others.has(position) or sorted.has(position)
+      }
+      and every position in result.others { result.leaf.positions.has(position) }
+  }
 
   if not @has_chain(bird) { fail leaf.Missing { time: sorted[0].time } }
 
@@ -78,6 +151,18 @@ fn Store.holder_of(self, bird: BirdId, sorted: [Position]) -> Holder {
 
 // A leaf isn't merged with another, however few positions it keeps, so it has room to restore them.
 fn Store.shrink_leaf(edit self, page: PageId, was: Leaf, kept: [Position], following: Position?) {
+  // The leaf is saved with its links, and the one before it is told of a new first position.
+  claim if succeeds {
+    any Store.save_part(_, saved, end, _) returned _ {
+      saved.page == page and saved.leaf == Leaf { ..was, positions: kept } and end == following
+    }
+  }
+
+  claim if succeeds and was.previous is some(previous) and kept[0] != was.positions[0] {
+    Store.link_forward(_, previous, some(page), some(kept[0])) returned _
+  }
+
+  // allow(slow-guard): checking the order costs less than storing the leaf.
   shrunk = Leaf { ..was, positions: kept }
   @save_part(Part { page, leaf: shrunk }, following, :same_parent)
 
@@ -90,6 +175,12 @@ fn Store.shrink_leaf(edit self, page: PageId, was: Leaf, kept: [Position], follo
 
 // Frees a leaf, and links its neighbors to each other.
 fn Store.drop_leaf(edit self, page: PageId, gone: Leaf, following: Position?) {
+  claim if succeeds and gone.previous is some(previous) {
+    Store.link_forward(_, previous, gone.next, following) returned _
+  }
+
+  claim if succeeds and gone.next is some(next) { link_back(_, next, gone.previous) returned _ }
+
   @directory.remove(edit @pages, entry_for(page, gone))
   @spatial.remove(edit @pages, page, gone.parent)
   @pages.free(page)
@@ -107,6 +198,16 @@ fn Store.drop_leaf(edit self, page: PageId, gone: Leaf, following: Position?) {
 
 // Gives the leaf at `page` a new last flight, which ends at `following`, in the leaf at `next`.
 fn Store.link_forward(edit self, page: PageId, next: PageId?, following: Position?) {
+  // The link is all that changes in the leaf.
+  claim if succeeds {
+    last Store.save_part(_, saved, end, _) returned _
+      and saved.page == page
+      and end == following
+      and any Pager.load<Leaf>(_, home) returned was {
+        home == page and saved.leaf == Leaf { ..was, next }
+      }
+  }
+
   @save_part(Part { page, leaf: Leaf { ..@pages.load<Leaf>(page), next } }, following, :same_parent)
 }
 

@@ -17,7 +17,7 @@ def run(*arguments, stdin=""):
 
 def batch(hours):
     """Each bird flies north along its own meridian, at a hundredth of a degree an hour."""
-    rows = (f"bird{bird:03},{TIMES[hour]},{hour / 100},{bird / 2}\n" for hour in hours for bird in range(BIRDS))
+    rows = (f"bird{bird:03},{TIMES[hour]},{hour / 100:g},{bird / 2:g}\n" for hour in hours for bird in range(BIRDS))
     return "bird,time,lat,lon\n" + "".join(rows)
 
 
@@ -40,3 +40,19 @@ assert phases == (["before"] * 2401 + ["after"] * (HOURS - 2401)) * 3
 assert run("crossings", "db", "--area", "-180,-90,180,90")[1:] == [
     f"{bird + 1},bird{bird:03},{TIMES[0]},{TIMES[-1]},{HOURS}" for bird in range(BIRDS)
 ]
+
+# Every other position goes, and so does a stretch of whole leaves, which includes the strip.
+bad_hours = [hour for hour in range(HOURS) if hour % 2 == 0 or 2000 <= hour < 3000]
+bad = batch(bad_hours)
+journeys = run("journeys", "db", "--area", strip)
+assert run("withdraw", "db", stdin=bad) == ["withdrew 600,000 positions, skipped 0 repeats"]
+assert run("add", "db", stdin=batch(range(HOURS))) == [
+    "added 0 positions, skipped 400,000 repeats and 600,000 withdrawn"
+]
+assert run("check", "db")[0].startswith("ok: 200 birds, 400,000 positions")
+assert run("crossings", "db", "--area", strip)[1:] == []
+assert run("withdrawn", "db")[1:] == sorted(bad.splitlines()[1:])
+
+assert run("restore", "db", stdin=bad) == ["restored 600,000 positions, skipped 0 repeats"]
+assert run("check", "db")[0].startswith("ok: 200 birds, 1,000,000 positions")
+assert run("journeys", "db", "--area", strip) == journeys

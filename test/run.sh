@@ -31,6 +31,10 @@ diff in out
 # A store's own output can be piped back into it without a deadlock.
 "$PROGRAM" track db stork | expect_exit 0 "$PROGRAM" add db
 expect_text out 'skipped 2 repeats'
+"$PROGRAM" track db stork | expect_exit 0 "$PROGRAM" withdraw db
+expect_text out 'withdrew 2 positions'
+"$PROGRAM" withdrawn db | expect_exit 0 "$PROGRAM" restore db
+expect_text out 'restored 2 positions'
 
 expect_exit 3 "$PROGRAM" birds missing
 expect_text err 'no such file or folder'
