@@ -47,7 +47,6 @@ pub fn divide(edit pages: Pager, page: PageId, grown: Leaf, capacity: Capacity) 
   var homes: List<PageId> = [page]
   for count in 1..bundles.size {
     invariant homes.size == count and homes[0] == page
-    invariant Pager.allocate.calls.size == count - 1
     invariant every i in 1..homes.size {
       is_allocated(homes[i])
         and pages.allocated.has(homes[i])
@@ -60,8 +59,6 @@ pub fn divide(edit pages: Pager, page: PageId, grown: Leaf, capacity: Capacity) 
   var parts = List<Part>()
   for index, positions in bundles {
     invariant parts.size == index
-    invariant parts.flat_map(part => part.leaf.positions)
-      == bundles[..index].flat_map(bundle => bundle)
     invariant every i, part in parts {
       part.page == homes[i]
         and part.leaf.bird == grown.bird

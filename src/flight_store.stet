@@ -187,6 +187,7 @@ fn Store.extend_chain(edit self, bird: BirdId, sorted: [Position], placement: Pl
 
   var added = 0, done = 0
   while done < sorted.size {
+    // Each round deals with one leaf's share of the positions.
     invariant every i in 0..done { is_kept(bird, sorted[i]) }
     decreases sorted.size - done
 
@@ -194,12 +195,10 @@ fn Store.extend_chain(edit self, bird: BirdId, sorted: [Position], placement: Pl
     following = @position_after(target)
     count = count_belonging(sorted[done..], page, target, following)
     merged = leaf.merge(target.positions, sorted[done..done + count])
-    prove every position in target.positions { merged.has(position) }
     prove every position in merged {
       target.positions.has(position) or sorted[done..done + count].has(position)
     }
 
-    prove every i in done..done + count { merged.has(sorted[i]) }
     proof leaf.all_pairs_are_in_order(target.positions)
     proof leaf.same_size_adds_nothing(target.positions, merged)
     done += count

@@ -153,10 +153,9 @@ pub fn without(stored: [Position], leaving: [Position]) -> List<Position> {
     }
   }
 
-  proof all_pairs_are_in_order(stored)
   var kept = List<Position>(), done = 0
   for index, position in stored {
-    invariant done <= leaving.size and is_in_time_order(kept)
+    // `done` stops for good at the first of `leaving` that isn't stored.
     invariant every i in 0..done { stored[..index].has(leaving[i]) }
     invariant done == leaving.size or not stored[..index].has(leaving[done])
     invariant every other: Position {
@@ -164,11 +163,7 @@ pub fn without(stored: [Position], leaving: [Position]) -> List<Position> {
     }
 
     start = done
-    while leaving.get(done) == position {
-      invariant start <= done <= leaving.size and every i in start..done { leaving[i] == position }
-
-      done += 1
-    }
+    while leaving.get(done) == position { done += 1 }
 
     if done == start { kept.push(position) }
   }

@@ -83,6 +83,7 @@ fn Store.shorten_chain(edit self, bird: BirdId, sorted: [Position]) -> Size {
 
   var removed = 0, done = 0
   while done < sorted.size {
+    // Each round deals with one leaf's share of the positions.
     invariant every i in 0..done { is_taken_out(bird, sorted[i]) }
 
     holder = @holder_of(bird, sorted[done..])
