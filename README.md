@@ -36,6 +36,9 @@ stork,2,2026-04-03T09:00:00Z,43.2,-1.5
 |-|-|
 | `init STORE` | Makes an empty store in a folder. It takes `--max-silence` and `--leaf-size`. |
 | `add STORE [FILE]` | Adds all of a CSV batch or none. Rows may be late, unsorted or repeated, so if in doubt, send a batch again. |
+| `withdraw STORE [FILE]` | Takes all of a batch's positions out of use, or none. Queries then answer as if they had never been added, and `add` skips them. |
+| `restore STORE [FILE]` | Puts all of a batch's withdrawn positions back in use, or none. |
+| `withdrawn STORE [BIRD]` | Lists the withdrawn positions. |
 | `birds STORE` | Lists the birds, with their first and last times. |
 | `track STORE BIRD` | Prints a bird's positions. A new journey begins after each long silence. |
 | `crossings STORE --area WEST,SOUTH,EAST,NORTH` | Lists each unbroken stay in the area, which may span the antimeridian. |
@@ -44,14 +47,43 @@ stork,2,2026-04-03T09:00:00Z,43.2,-1.5
 
 `track`, `crossings` and `journeys` take `--since` and `--until`. The exit code is 1 for a refused
 batch or an unknown bird, 2 for a wrong command line, 3 for a file error and 4 for a damaged store. It's
-101 if `add` saved its batch but couldn't print that it had.
+101 if a command saved its batch but couldn't print that it had.
 
 A batch that isn't empty has to end with a line break, LF or CRLF. Otherwise it may have been cut short,
 so all of it is refused. A cut that falls just after a row's line break can't be told from a shorter
 file, so those rows are added. Either way, send the whole file again.
 
-To back a store up, copy it to a new folder while no `add` can run: `flock -s birds cp -r birds backup`.
+To back a store up, copy it to a new folder while nothing can write to it: `flock -s birds cp -r birds backup`.
 To restore it, replace the whole folder.
+
+### Correcting a wild fix
+
+Withdraw the wild fix, and add the right one. The wild one stays out, even if it's sent again.
+
+```console
+$ ./flights add birds <<END
+bird,time,lat,lon
+stork,2026-04-01T07:00:00Z,0,0
+END
+added 1 position, skipped 0 repeats
+$ ./flights track birds stork --since 2026-04-01T07:00:00Z --until 2026-04-01T07:00:00Z | ./flights withdraw birds
+withdrew 1 position, skipped 0 repeats
+$ ./flights add birds <<END
+bird,time,lat,lon
+stork,2026-04-01T07:00:00Z,0,0
+stork,2026-04-01T07:00:00Z,37,-6.4
+END
+added 1 position, skipped 0 repeats and 1 withdrawn
+$ ./flights crossings birds --area -6.6,36.8,-6.2,37.1
+crossing,bird,entered,left,positions_inside
+1,stork,2026-04-01T06:36:00Z,2026-04-01T07:12:00Z,1
+$ ./flights withdrawn birds
+bird,time,lat,lon
+stork,2026-04-01T07:00:00Z,0,0
+```
+
+`restore` takes rows of that list. It would refuse this one until the correction is withdrawn, since the
+stork can't be in two places at one time.
 
 ## How it works
 
@@ -64,8 +96,14 @@ time (`leaf`, `chain`, `flight_store`). An R-tree indexes the leaves' bounds in 
 (`spatial`), and a B+ tree finds the leaf for a bird and a time (`directory`). A search clips each
 segment of the leaves that it reaches (`search`, `clip`), and a journey follows the links (`walk`).
 
+A withdrawn position leaves its chain (`withdrawal`) for a B+ tree of its own, which no search or journey
+reads (`withdrawn`). A page that's left empty goes on a free list, and is used again.
+
 On one machine, ten million positions of 1,000 birds took 3 s and 250 MB of memory to add, and
 208 MB on disk. After that, a small search, a late position or a whole track took 2 to 5 ms.
+Among 8.7 million positions, withdrawing or restoring a million took 0.7 s if they were in long runs and
+2.7 s if they were scattered, where adding them late took 0.5 s and 4 s. With those withdrawn, a small
+search or a one-row batch took 2 to 4 ms. Withdrawing or restoring all 8.7 million took 4 s and 1 GB.
 
 ## What's proved
 
@@ -74,17 +112,32 @@ over its life. That a page reads back as it was stored, and that a valid command
 tested. So are reading a batch or an option, and printing an answer.
 
 **Each position once, in time order**
-- When `add` succeeds, each position that it read was already in one of its bird's leaves, or has been
-  saved in one. That leaf keeps its other positions, gains only the batch's, has each once and in order,
-  and still ends before the next leaf begins. A merge is refused only for two places at one time.
+- When `add` succeeds, each position that it read was found among the withdrawn ones, was already in one
+  of its bird's leaves, or has been saved in one. That leaf keeps its other positions, gains only the
+  batch's, has each once and in order, and still ends before the next leaf begins. A merge is refused
+  only for two places at one time.
 - A leaf that outgrows its page is cut into leaves with the same positions in the same order. They're
   all stored, and linked both ways in its place. The spatial tree changes no leaf's positions or its
   links in the chain.
 - Finding a bird by its name, and a leaf in the directory, are only tested. That the leaf is the right
   one for the bird and the time is checked on every `add`.
 
+**In use or withdrawn**
+- When `withdraw` succeeds, each row that wasn't found among the withdrawn positions was in one of its
+  bird's leaves, which has been freed or saved without it. That leaf loses only the batch's positions,
+  and gains none. A freed leaf's neighbors are linked to each other.
+- The positions that `withdraw` takes from a chain are exactly those that it has the withdrawn tree
+  insert. Those that `restore` finds in that tree are exactly those that it has the tree remove, and
+  puts in the chain as `add` does.
+- Of the three kinds of batch, only `restore` has that tree remove anything. `add` passes on to the
+  chain no row that it found there.
+- That the tree finds, inserts and removes the right positions is only tested. So are keeping the
+  directory and the spatial tree up to date, freeing only pages that are out of use, the counts that are
+  printed, and that `restore` refuses an unknown row.
+
 **All of a batch or none**
-- A batch has one commit, and is acknowledged only after that succeeds. A refused one isn't committed.
+- A batch to add, withdraw or restore has one commit, and is acknowledged only after that succeeds. A
+  refused one isn't committed.
 - A commit writes no page until it has saved a journal with the old contents of the pages that will
   change. It succeeds only once every change is written and synced, and the journal is then removed.
 - No page is read until the lock is taken and a journal has been looked for. If there's one, it's first
@@ -121,13 +174,17 @@ tested. So are reading a batch or an option, and printing an answer.
   reading it back are only tested. NOTES.md says what a ledger can't notice.
 - The time order within and between leaves is checked as they're read, and so is the journal's checksum.
 - Only `check` finds damage in pages that a command doesn't read, or compares every link and bound
-  with the chains.
+  with the chains, or finds a position that's both in use and withdrawn.
+- A page is only used again if it's marked as free, and hasn't been given out since.
 
 ## What's tested
 
-- Chains, both trees and the ledger are compared with plain models, on generated input. So is the whole
+- Chains, the trees and the ledger are compared with plain models, on generated input. So is the whole
   output of `track`, `crossings` and `journeys`, with and without each of their options.
-- A batch is all there or not there at all after simulated kills, power cuts and disk failures, and
+- Generated mixes of `add`, `withdraw` and `restore` get a model's counts, refusals and withdrawn list,
+  and leave a store that answers as a new one with just the positions in use does. Withdrawing and
+  restoring the same rows stops growing a store after a few rounds, for five patterns of rows.
+- Each kind of batch is all done or not at all after simulated kills, power cuts and disk failures, and
   after real kills that have to land in the middle of a commit. Commands that run at once act as if they
   took turns, and a writer gets its turn in a crowd of readers.
 - A journal from an interrupted commit, put beside any finished version of the pages, changes nothing.
