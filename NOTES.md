@@ -34,7 +34,7 @@ None.
   it is a repeat. One that's neither in use nor withdrawn refuses the batch with "no such position",
   even if its bird is somewhere else at that time.
 - `add` skips a row that matches a withdrawn position, and counts it as withdrawn each time that it's in
-  the batch. Such a row conflicts with nothing.
+  the batch. Such a row conflicts with nothing. That count has commas like the others, as in 1,000.
 - A withdrawn position's neighbors are joined if they're within the limit on a silence.
 - A bird with no position in use is left out of `birds` and of `check`'s count, and is unknown to
   `track`. `withdrawn` knows every bird that was ever added.

@@ -188,6 +188,6 @@ pub fn History.apply(edit self, action: Action, batch: [Sighting]) -> Outcome {
 
   var line = "{verb} {changed.with_noun("position", "positions")}"
   line.add(", skipped {repeats.with_noun("repeat", "repeats")}")
-  if withdrawn > 0 { line.add(" and {withdrawn} withdrawn") }
+  if withdrawn > 0 { line.add(" and {withdrawn.with_commas()} withdrawn") }
   :acknowledged(line)
 }
