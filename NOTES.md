@@ -1,7 +1,9 @@
 # Notes
 
 ## Open questions about the spec
-None.
+- Should `--max-absence` combine two stays with too long a silence between them? It doesn't, because of
+  rule 4, and because no known flight takes the bird out and back. So a stopover counts twice if the tag
+  falls silent during it, inside the area or on a trip.
 
 ## Rules that must always hold
 1. Each bird's chain holds every position that's in use exactly once, in time order, however late or
@@ -10,7 +12,8 @@ None.
    that was acknowledged is never lost. That goes for `add`, `withdraw` and `restore`.
 3. A search finds every crossing, even when no recorded position lies inside the area, and reports
    none that didn't happen.
-4. Positions separated by too long a silence are never joined.
+4. Positions separated by too long a silence are never joined. No crossing or journey spans such a
+   silence, however long `--max-absence` is.
 5. A damaged page is reported, and never used for an answer. That includes one that's out of date.
 6. Wherever a valid file is cut short, `add` stores no position that the whole file doesn't have, and
    the whole file is accepted afterwards.
@@ -19,6 +22,8 @@ None.
    settings, given only the positions in use.
 9. Every position ever added is either in use or withdrawn, exactly once, and only `restore` brings a
    withdrawn one back.
+10. Each crossing found without `--max-absence` is part of exactly one crossing found with it, of the
+    same bird. No position outside the area is counted or marked as inside.
 
 ## Other rules
 - Each store has its own limit on a silence, which is set when it's made and is 6 hours by default. A
@@ -63,9 +68,16 @@ None.
 - A position with a long silence on both sides still counts as a crossing, of no duration.
 - Crossings are cut off at `--since` and `--until`, which are both included. Their times are rounded up
   to a microsecond, and they're ordered by when they began and then by the bird's name.
+- A crossing is one unbroken stay, unless `--max-absence` combines several. An absence runs from one
+  stay's `left` to that bird's next `entered`, as they're printed, and may be exactly the limit. So `0s`
+  combines two stays whose times round to the same microsecond. The limit can't be negative.
+- `--since` and `--until` cut the stays before they're combined, and crossings are ordered and numbered
+  afterwards. A combined one has its first stay's `entered`, its last one's `left`, and the sum of their
+  `positions_inside`.
 - The numbers of crossings and journeys count from 1 in each answer. They aren't lasting ids.
 - However short `--before` and `--after` are, a journey has both ends of each segment that crosses the
-  area. Its phase `inside` marks only the positions of that one crossing.
+  area, and all of each trip between its stays. They count from the whole crossing's `entered` and `left`.
+  The phase `inside` marks only the positions of that crossing's stays, and `away` those of its trips.
 - A batch is held in memory until it's committed, and each bird takes at least one page.
 - Queries run side by side and never write. `add` waits for them, and they wait for it. A waiting `add`
   holds new queries back for up to 10 seconds, and after that waits for a moment when none is running.
