@@ -50,7 +50,7 @@ pub fn withdrawn(store: Store, wanted: Text?) {
 }
 
 pub fn crossings(store: Store, region: Region) {
-  found = search.find_crossings(store, region)
+  found = search.find_stays(store, region)
   print_table(["crossing", "bird", "entered", "left", "positions_inside"], add_row => {
     for index, crossing in found {
       add_row([
@@ -66,7 +66,7 @@ pub fn crossings(store: Store, region: Region) {
 
 // The crossings have the same numbers as in `crossings`.
 pub fn journeys(store: Store, region: Region, before: Duration?, after: Duration?) {
-  found = search.find_crossings(store, region)
+  found = search.find_stays(store, region)
   print_table(["crossing", "bird", "phase", "time", "lat", "lon"], add_row => {
     for index, crossing in found {
       var period = Period {}

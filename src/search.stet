@@ -9,7 +9,7 @@ import ./roster { BirdId }
 import ./spatial
 
 // One unbroken stay in a region, however many segments and leaves it takes.
-pub data Crossing {
+pub data Stay {
   bird: BirdId,
   entered: Moment,
   left: Moment,
@@ -18,8 +18,8 @@ pub data Crossing {
   last_segment: Segment,
 }
 
-// Returns the crossings in the order that they began, and for equal times, by the birds' names.
-pub fn find_crossings(store: Store, region: Region) -> List<Crossing> {
+// Returns the stays in the order that they began, and for equal times, by the birds' names.
+pub fn find_stays(store: Store, region: Region) -> List<Stay> {
   // Every leaf that the spatial tree finds is searched.
   claim if succeeds {
     last spatial.SpatialTree.search(region: region) returned reached and every child in reached {
@@ -33,19 +33,17 @@ pub fn find_crossings(store: Store, region: Region) -> List<Crossing> {
   var collector = Collector {}
   for candidate in candidates { collector.add_leaf(store, candidate.page, region) }
 
-  var found = take collector.crossings
-  found.sort_by(crossing => (crossing.entered, store.roster.names[crossing.bird][..]))
+  var found = take collector.stays
+  found.sort_by(stay => (stay.entered, store.roster.names[stay.bird][..]))
   found
 }
 
-// Joins stretches into crossings. Each bird's have to come in time order.
-type Collector { crossings: List<Crossing> = [], latest_by_bird: Map<BirdId, Size> = Map() }
-  // The map leads to each bird's last crossing.
-  claim every bird, index in @latest_by_bird {
-    index < @crossings.size and @crossings[index].bird == bird
-  }
-  claim every index, crossing in @crossings {
-    @latest_by_bird.get(crossing.bird) is some(latest) and index <= latest
+// Joins stretches into stays. Each bird's have to come in time order.
+type Collector { stays: List<Stay> = [], latest_by_bird: Map<BirdId, Size> = Map() }
+  // The map leads to each bird's last stay.
+  claim every bird, index in @latest_by_bird { index < @stays.size and @stays[index].bird == bird }
+  claim every index, stay in @stays {
+    @latest_by_bird.get(stay.bird) is some(latest) and index <= latest
   }
 
 fn Collector.add_leaf(edit self, store: Store, page: PageId, region: Region) {
@@ -65,7 +63,7 @@ fn Collector.add_leaf(edit self, store: Store, page: PageId, region: Region) {
     }
   }
 
-  // No crossing is made of a flight through a silence that's too long for this store.
+  // No stay is made of a flight through a silence that's too long for this store.
   claim before Collector.add(_, _, segment, _) {
     segment.start == segment.end
       or position.are_joined(segment.start, segment.end, store.settings.max_silence)
@@ -100,8 +98,8 @@ fn Collector.add_segment(edit self, bird: BirdId, segment: Segment, region: Regi
   for stretch in region.stretches(segment) { @add(bird, segment, stretch) }
 }
 
-// Returns the crossing that a stretch carries on: its bird's last, if the stretch begins at the
-// very position where that crossing's last segment ended.
+// Returns the stay that a stretch carries on: its bird's last, if the stretch begins at the
+// very position where that stay's last segment ended.
 spec fn Collector.continued_by(
   self,
   bird: BirdId,
@@ -109,23 +107,23 @@ spec fn Collector.continued_by(
   stretch: clip.Stretch,
 ) -> Size? {
   index = @latest_by_bird.get(bird) else return none
-  crossing = @crossings.get(index) else return none
-  if stretch.first.part == 0 and crossing.last_segment.end == segment.start { index } else { none }
+  stay = @stays.get(index) else return none
+  if stretch.first.part == 0 and stay.last_segment.end == segment.start { index } else { none }
 }
 
 fn Collector.add(edit self, bird: BirdId, segment: Segment, stretch: clip.Stretch) {
-  // A stretch lengthens the crossing that it carries on, or else begins one. No other is changed.
-  spec earlier = old @crossings
+  // A stretch lengthens the stay that it carries on, or else begins one. No other is changed.
+  spec earlier = old @stays
   claim match (old self).continued_by(bird, segment, stretch) {
-    some(index) => @crossings == earlier.with_item_at(index, Crossing {
+    some(index) => @stays == earlier.with_item_at(index, Stay {
       ..earlier[index],
       left: clip.time_at(segment, stretch.last),
       positions_inside: earlier[index].positions_inside + 1,
       last_segment: segment,
     })
-    none => @crossings
+    none => @stays
       == earlier + [
-        Crossing {
+        Stay {
           bird,
           entered: clip.time_at(segment, stretch.first),
           left: clip.time_at(segment, stretch.last),
@@ -136,16 +134,15 @@ fn Collector.add(edit self, bird: BirdId, segment: Segment, stretch: clip.Stretc
       ]
   }
 
-  // No crossing takes in another bird's flight, or reaches over a gap between segments.
-  claim every index, crossing in earlier {
-    @crossings.get(index) == crossing
-      or (crossing.bird == bird and crossing.last_segment.end == segment.start)
+  // No stay takes in another bird's flight, or reaches over a gap between segments.
+  claim every index, stay in earlier {
+    @stays.get(index) == stay or (stay.bird == bird and stay.last_segment.end == segment.start)
   }
 
   left = clip.time_at(segment, stretch.last)
   starts_inside = stretch.first.part == 0
   if starts_inside and @latest_by_bird.get(bird) is some(index) {
-    edit latest = @crossings[index]
+    edit latest = @stays[index]
     if latest.last_segment.end == segment.start {
       latest.left = left
       latest.positions_inside += 1
@@ -154,8 +151,8 @@ fn Collector.add(edit self, bird: BirdId, segment: Segment, stretch: clip.Stretc
     }
   }
 
-  @latest_by_bird[bird] = @crossings.size
-  @crossings.push(Crossing {
+  @latest_by_bird[bird] = @stays.size
+  @stays.push(Stay {
     bird,
     entered: clip.time_at(segment, stretch.first),
     left,

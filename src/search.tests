@@ -1,6 +1,6 @@
 import system { FakeDisk }
 import ./flight_store
-import ./model { Question, Sighting, Stay }
+import ./model { Question, Sighting }
 import ./position { Degrees, Position }
 import ./region { Area, Period }
 import ./samples { at, minute, small_store }
@@ -11,8 +11,7 @@ with Fs, Disk, FileInfo, FileControl = FakeDisk.new()
 const marsh = Area { west: 4, south: 4, east: 6, north: 6 }
 
 fn marsh_crossings(store: Store) -> List<(Moment, Moment, Size)> {
-  find_crossings(store, Region(marsh))
-    .map(found => (found.entered, found.left, found.positions_inside))
+  find_stays(store, Region(marsh)).map(found => (found.entered, found.left, found.positions_inside))
 }
 
 test "a flight over the marsh is found, wherever it falls in or between leaves" {
@@ -53,7 +52,7 @@ test "crossings match a model that watches each bird fly" (
     _ = store.add(seen.bird.name, [at(seen.minute, Degrees(seen.row), Degrees(seen.column * 60))])
   }
 
-  found = find_crossings(store, question.region()).map(crossing => Stay {
+  found = find_stays(store, question.region()).map(crossing => model.Stay {
     name: store.roster.names[crossing.bird],
     entered: crossing.entered,
     left: crossing.left,

@@ -4,7 +4,7 @@ import ./leaf { Leaf }
 import ./position { Position }
 import ./region { Period }
 import ./roster { BirdId }
-import ./search { Crossing }
+import ./search { Stay }
 
 // A place in a chain.
 pub type Cursor { leaf: Leaf, index: Size } where index < leaf.positions.size
@@ -84,14 +84,9 @@ pub fn track<E>(store: Store, bird: BirdId, period: Period, visit: fn(Int, Posit
 
 pub type Phase = before | inside | after
 
-// Passes on the journey that a crossing is part of, as far as `period` or a silence allows. The
-// ends of the crossing's own segments are always included.
-pub fn journey<E>(
-  store: Store,
-  crossing: Crossing,
-  period: Period,
-  visit: fn(Phase, Position) fails E,
-) {
+// Passes on the journey that a stay is part of, as far as `period` or a silence allows. The
+// ends of the stay's own segments are always included.
+pub fn journey<E>(store: Store, stay: Stay, period: Period, visit: fn(Phase, Position) fails E) {
   // It goes forward in time, and never through too long a silence.
   claim before pass_on<Phase>(_, later, _) {
     if last pass_on<Phase>(_, earlier, _) returned _ {
@@ -99,13 +94,13 @@ pub fn journey<E>(
     }
   }
 
-  var cursor = Cursor(store, crossing.bird, journey_start(store, crossing, period.since))
-  var inside_to_come = crossing.positions_inside
-  until = max(period.until, crossing.last_segment.end.time)
+  var cursor = Cursor(store, stay.bird, journey_start(store, stay, period.since))
+  var inside_to_come = stay.positions_inside
+  until = max(period.until, stay.last_segment.end.time)
   loop {
     // `left` is rounded up, and so could equal the time of a position that's just outside.
     current = cursor.position()
-    if current.time < crossing.entered {
+    if current.time < stay.entered {
       pass_on(Phase.before, current, visit)
     } else if inside_to_come > 0 {
       inside_to_come -= 1
@@ -119,8 +114,8 @@ pub fn journey<E>(
   }
 }
 
-fn journey_start(store: Store, crossing: Crossing, since: Moment) -> Moment {
-  var first = crossing.first_segment.start, cursor = Cursor(store, crossing.bird, first.time)
+fn journey_start(store: Store, stay: Stay, since: Moment) -> Moment {
+  var first = stay.first_segment.start, cursor = Cursor(store, stay.bird, first.time)
   while cursor.step_back(store) and cursor.position().time >= since {
     if not position.are_joined(cursor.position(), first, store.settings.max_silence) { break }
     first = cursor.position()
