@@ -44,15 +44,18 @@ data Track {
   until: Moment?,  // leave out what's after this time
 } where is_period(since, until), "--since is after --until"
 
+type Reach = Duration where it >= 0s, "can't be negative"
+
 data Search {
-  area: Area,      // a box in degrees, which spans the antimeridian if EAST is less than WEST
-  since: Moment?,  // look only from this time
-  until: Moment?,  // look only up to this time
+  area: Area,           // a box in degrees, which spans the antimeridian if EAST is less than WEST
+  since: Moment?,       // look only from this time
+  until: Moment?,       // look only up to this time
+  max_absence: Reach?,  // count stays as one crossing if the bird flies back within this time
 } where is_period(since, until), "--since is after --until"
 
-Search is cli.Cli { area as "--area WEST,SOUTH,EAST,NORTH" }
-
-type Reach = Duration where it >= 0s, "can't be negative"
+Search is cli.Cli {
+  area as "--area WEST,SOUTH,EAST,NORTH", max_absence as "--max-absence DURATION"
+}
 
 data Journeys {
   area: Area,      // a box in degrees, which spans the antimeridian if EAST is less than WEST
@@ -149,6 +152,7 @@ fn run(command: Command) {
     :crossings(store, options) => report.crossings(
       open_to_read(store),
       Region(options.area, period(options.since, options.until)),
+      options.max_absence,
     )
     :journeys(store, options) => report.journeys(
       open_to_read(store),

@@ -349,7 +349,7 @@ fn expect_model_track(sent: [Sighting], query: Query, name: Str) {
 fn expect_model_search(sent: [Sighting], query: Query) {
   var crossings = "crossing,bird,entered,left,positions_inside\n"
   var journeys = "crossing,bird,phase,time,lat,lon\n"
-  for index, stay in query.asked().crossings(sent) {
+  for index, stay in query.asked().crossings(sent, none) {
     label = "{index + 1},{stay.name}"
     crossings.add("{label},{stamp(stay.entered)},{stamp(stay.left)},{stay.positions_inside}\n")
     for seen in stay.journey(sent, reach(query.before), reach(query.after)) {
@@ -703,5 +703,72 @@ test "after any batches, a store answers as a new one would that has just the po
     ] {
       expect run_command(command) == run_command(command.replace("db", "new"))
     }
+  })
+}
+
+// The stork has four stays in the marsh at -7,36,-6,37, with absences of 2, 2 and 10 hours.
+const stopover = """
+  bird,time,lat,lon
+  stork,2026-04-01T00:00:00Z,36.5,-7.5
+  stork,2026-04-01T02:00:00Z,36.5,-6.5
+  stork,2026-04-01T04:00:00Z,36.5,-5.5
+  stork,2026-04-01T06:00:00Z,36.5,-6.5
+  stork,2026-04-01T08:00:00Z,36.5,-5.5
+  stork,2026-04-01T12:00:00Z,36.5,-7.5
+  stork,2026-04-01T16:00:00Z,36.5,-8
+  stork,2026-04-01T20:00:00Z,36.5,-7.5
+  stork,2026-04-01T22:00:00Z,36.5,-6.5
+  stork,2026-04-02T00:00:00Z,36.5,-5.5
+  stork,2026-04-02T02:00:00Z,36.5,-4.5
+  crane,2026-04-01T03:00:00Z,35.5,-6.5
+  crane,2026-04-01T05:00:00Z,37.5,-6.5
+
+  """
+
+fn with_stopover(scene: fn()) {
+  scenarios.run(main, autostart: false, () => {
+    expect output("init db") == ""
+    expect output("add db", stopover) == "added 13 positions, skipped 0 repeats\n"
+    scene()
+  })
+}
+
+test "stays are one crossing if each absence is at most the limit" with scenarios {
+  with_stopover(() => {
+    expect output("crossings db --area -7,36,-6,37 --max-absence 2h").lines() == [
+      "crossing,bird,entered,left,positions_inside",
+      "1,stork,2026-04-01T01:00:00Z,2026-04-01T11:00:00Z,2",
+      "2,crane,2026-04-01T03:30:00Z,2026-04-01T04:30:00Z,0",
+      "3,stork,2026-04-01T21:00:00Z,2026-04-01T23:00:00Z,1",
+    ]
+    expect output("crossings db --area -7,36,-6,37 --max-absence 119m").lines() == [
+      "crossing,bird,entered,left,positions_inside",
+      "1,stork,2026-04-01T01:00:00Z,2026-04-01T03:00:00Z,1",
+      "2,crane,2026-04-01T03:30:00Z,2026-04-01T04:30:00Z,0",
+      "3,stork,2026-04-01T05:00:00Z,2026-04-01T07:00:00Z,1",
+      "4,stork,2026-04-01T09:00:00Z,2026-04-01T11:00:00Z,0",
+      "5,stork,2026-04-01T21:00:00Z,2026-04-01T23:00:00Z,1",
+    ]
+  })
+}
+
+test "the period cuts the stays before they're combined" with scenarios {
+  with_stopover(() => {
+    expect output(
+      "crossings db --area -7,36,-6,37 --max-absence 12h --since 2026-04-01T04:00:00Z --until 2026-04-01T22:30:00Z"
+    ).lines()
+      == [
+        "crossing,bird,entered,left,positions_inside",
+        "1,crane,2026-04-01T04:00:00Z,2026-04-01T04:30:00Z,0",
+        "2,stork,2026-04-01T05:00:00Z,2026-04-01T22:30:00Z,2",
+      ]
+  })
+}
+
+test "a negative or malformed absence is a wrong command line" with scenarios {
+  with_stopover(() => {
+    result = run_command("crossings db --area -7,36,-6,37 --max-absence {each("-1h", "2", "soon")}")
+    expect (result.exit_code, result.stdout) == (2, "")
+    expect result.stderr.contains("max-absence")
   })
 }

@@ -46,13 +46,22 @@ fn Question.has_bird(self, track: [Sighting], tick: Int) -> Bool {
   )
 }
 
-fn Question.stays(self, track: [Sighting]) -> List<Stay> {
+// Says whether a bird that's back `now` has flown here from this stay, and soon enough.
+fn Stay.goes_on(self, track: [Sighting], now: Moment, max_absence: Duration?) -> Bool {
+  limit = max_absence else return false
+  now <= @left + limit
+    and journeys_of(track)
+      .any(journey => journey[0].time() <= @left and now <= journey[journey.size - 1].time())
+}
+
+fn Question.stays(self, track: [Sighting], max_absence: Duration?) -> List<Stay> {
   var stays = List<Stay>(), was_inside = false
   for tick in @minutes[0] * ticks_per_minute..=@minutes[1] * ticks_per_minute {
     is_inside = @has_bird(track, tick)
     if is_inside {
       now = minute(0) + tick_length * tick
-      if not was_inside {
+      if not (was_inside
+          or (stays.last() is some(last) and last.goes_on(track, now, max_absence))) {
         stays.push(Stay { name: track[0].bird.name, entered: now, left: now, positions_inside: 0 })
       }
 
@@ -100,8 +109,10 @@ pub fn track_of(sightings: [Sighting], name: Str) -> List<Sighting> {
   track
 }
 
-pub fn Question.crossings(self, sightings: [Sighting]) -> List<Stay> {
-  Bird.all.flat_map(bird => @stays(track_of(sightings, bird.name))).sorted_by(stay => stay.entered)
+pub fn Question.crossings(self, sightings: [Sighting], max_absence: Duration?) -> List<Stay> {
+  Bird.all
+    .flat_map(bird => @stays(track_of(sightings, bird.name), max_absence))
+    .sorted_by(stay => stay.entered)
 }
 
 // Cuts a track at each silence that's too long.

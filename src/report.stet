@@ -3,6 +3,7 @@ import csv
 import io
 import time
 import ./search
+import ./crossing { crossings_of }
 import ./flight_store { Store }
 import ./position { Position }
 import ./region { Period, Region }
@@ -49,16 +50,17 @@ pub fn withdrawn(store: Store, wanted: Text?) {
   })
 }
 
-pub fn crossings(store: Store, region: Region) {
-  found = search.find_stays(store, region)
+pub fn crossings(store: Store, region: Region, max_absence: Duration?) {
+  stays = search.find_stays(store, region)
+  found = crossings_of(store, stays, max_absence)
   print_table(["crossing", "bird", "entered", "left", "positions_inside"], add_row => {
     for index, crossing in found {
       add_row([
         "{index + 1}",
-        store.roster.names[crossing.bird],
-        time_cell(crossing.entered),
-        time_cell(crossing.left),
-        "{crossing.positions_inside}",
+        store.roster.names[crossing.bird()],
+        time_cell(crossing.entered()),
+        time_cell(crossing.left()),
+        "{crossing.positions_inside()}",
       ])
     }
   })
@@ -66,16 +68,17 @@ pub fn crossings(store: Store, region: Region) {
 
 // The crossings have the same numbers as in `crossings`.
 pub fn journeys(store: Store, region: Region, before: Duration?, after: Duration?) {
-  found = search.find_stays(store, region)
+  stays = search.find_stays(store, region)
+  found = crossings_of(store, stays, none)
   print_table(["crossing", "bird", "phase", "time", "lat", "lon"], add_row => {
     for index, crossing in found {
       var period = Period {}
-      if before is some(limit) { period.since = crossing.entered - limit }
-      if after is some(limit) { period.until = crossing.left + limit }
+      if before is some(limit) { period.since = crossing.entered() - limit }
+      if after is some(limit) { period.until = crossing.left() + limit }
 
-      walk.journey(store, crossing, period, (phase, position) => {
+      walk.journey(store, crossing.stays[0], period, (phase, position) => {
         (time, lat, lon) = position_cells(position)
-        add_row(["{index + 1}", store.roster.names[crossing.bird], phase.name, time, lat, lon])
+        add_row(["{index + 1}", store.roster.names[crossing.bird()], phase.name, time, lat, lon])
       })
     }
   })

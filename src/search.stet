@@ -18,7 +18,7 @@ pub data Stay {
   last_segment: Segment,
 }
 
-// Returns the stays in the order that they began, and for equal times, by the birds' names.
+// Returns each bird's stays together, in time order.
 pub fn find_stays(store: Store, region: Region) -> List<Stay> {
   // Every leaf that the spatial tree finds is searched.
   claim if succeeds {
@@ -34,7 +34,7 @@ pub fn find_stays(store: Store, region: Region) -> List<Stay> {
   for candidate in candidates { collector.add_leaf(store, candidate.page, region) }
 
   var found = take collector.stays
-  found.sort_by(stay => (stay.entered, store.roster.names[stay.bird][..]))
+  found.sort_by_int(stay => stay.bird)
   found
 }
 

@@ -1,4 +1,5 @@
 import system { FakeDisk }
+import ./crossing { crossings_of }
 import ./flight_store
 import ./model { Question, Sighting }
 import ./position { Degrees, Position }
@@ -52,14 +53,17 @@ test "crossings match a model that watches each bird fly" (
     _ = store.add(seen.bird.name, [at(seen.minute, Degrees(seen.row), Degrees(seen.column * 60))])
   }
 
-  found = find_stays(store, question.region()).map(crossing => model.Stay {
-    name: store.roster.names[crossing.bird],
-    entered: crossing.entered,
-    left: crossing.left,
-    positions_inside: crossing.positions_inside,
-  })
+  stays = find_stays(store, question.region())
+  for max_absence in [none, some(0s), some(30s), some(2m), some(5m), some(20m)] {
+    found = crossings_of(store, stays, max_absence).map(crossing => model.Stay {
+      name: store.roster.names[crossing.bird()],
+      entered: crossing.entered(),
+      left: crossing.left(),
+      positions_inside: crossing.positions_inside(),
+    })
 
-  expect found == question.crossings(sent)
+    expect found == question.crossings(sent, max_absence)
+  }
 }
 
 fn pages_read(work: fn()) -> Int {

@@ -12,8 +12,21 @@ pub type Cursor { leaf: Leaf, index: Size } where index < leaf.positions.size
 // Starts at the bird's last position at or before `time`, or if it has none, at its first.
 pub fn Cursor.new(store: Store, bird: BirdId, time: Moment) -> Cursor {
   (_, leaf) = store.leaf_for(bird, time)
-  index = max(leaf.positions.partition_point(position => position.time <= time) - 1, 0)
-  Cursor { leaf, index }
+  Cursor { index: index_at(leaf, time), leaf }
+}
+
+// Goes where a new cursor would start, but reads no page if its leaf has that very position.
+pub fn Cursor.move_to(edit self, store: Store, bird: BirdId, time: Moment) {
+  index = index_at(@leaf, time)
+  if @leaf.bird == bird and @leaf.positions[index].time == time {
+    @index = index
+  } else {
+    self = Cursor(store, bird, time)
+  }
+}
+
+fn index_at(leaf: Leaf, time: Moment) -> Size {
+  max(leaf.positions.partition_point(position => position.time <= time) - 1, 0)
 }
 
 pub fn Cursor.position(self) -> Position { @leaf.positions[@index] }
@@ -36,6 +49,18 @@ fn Cursor.step_back(edit self, store: Store) -> Bool {
   } else {
     leaf = store.leaf_before(@leaf) else return false
     self = Cursor { index: leaf.positions.size - 1, leaf }
+  }
+
+  true
+}
+
+// Steps forward as far as `time`. Returns false if too long a silence or the chain's end comes
+// first.
+pub fn Cursor.fly_to(edit self, store: Store, time: Moment) -> Bool {
+  while @position().time < time {
+    earlier = @position()
+    if not @step_forward(store) { return false }
+    if not position.are_joined(earlier, @position(), store.settings.max_silence) { return false }
   }
 
   true
