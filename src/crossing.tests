@@ -1,6 +1,6 @@
 import system { FakeDisk }
-import ./position { Position }
-import ./region { Area, Region }
+import ./position { Degrees, Position }
+import ./region { Area, Period, Region }
 import ./samples { at, minute, small_store }
 
 with Fs, Disk, FileInfo, FileControl = FakeDisk.new()
@@ -70,4 +70,37 @@ test "only a trip that's short enough, and could hide a silence, is read" {
   reads = Disk.read_at.calls.size
   _ = crossings_of(store, stays, max_absence)
   expect (Disk.read_at.calls.size > reads) == is_read
+}
+
+type Microseconds = Int where 1 <= it <= 4
+type NearMarsh = Int where 2 <= it <= 8
+
+// The model's times are never rounded. Here most are, often to the time of a position outside.
+test "just the positions in the marsh are inside, however quick the flight" (
+  hops: [(Microseconds, NearMarsh); 16],
+) {
+  var store = small_store(3us), track = List<Position>(), time = minute(0)
+  for (wait, lon) in hops {
+    time += 1us * wait
+    track.push(Position { time, lat: 5, lon: Degrees(lon) })
+  }
+
+  _ = store.add("tern", track)
+  stays = search.find_stays(store, Region(marsh))
+  for max_absence in [0s, 2us, 1h] {
+    var inside = List<Position>(), counted = 0
+    for crossing in crossings_of(store, stays, max_absence) {
+      walk.journey(store, crossing.stays, Period {}, (phase, position) => {
+        if phase is :inside { inside.push(position) }
+        if phase is :away {
+          expect crossing.entered() <= position.time <= crossing.left()
+        }
+      })
+
+      counted += crossing.positions_inside()
+      expect counted == inside.size
+    }
+
+    expect inside == track.filter(position => 4 <= position.lon <= 6)
+  }
 }

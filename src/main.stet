@@ -58,15 +58,19 @@ Search is cli.Cli {
 }
 
 data Journeys {
-  area: Area,      // a box in degrees, which spans the antimeridian if EAST is less than WEST
-  since: Moment?,  // look for crossings only from this time
-  until: Moment?,  // look for crossings only up to this time
-  before: Reach?,  // print only this much of the journey before each crossing
-  after: Reach?,   // print only this much of the journey after it
+  area: Area,           // a box in degrees, which spans the antimeridian if EAST is less than WEST
+  since: Moment?,       // look for crossings only from this time
+  until: Moment?,       // look for crossings only up to this time
+  max_absence: Reach?,  // count stays as one crossing if the bird flies back within this time
+  before: Reach?,       // print only this much of the journey before each crossing
+  after: Reach?,        // print only this much of the journey after it
 } where is_period(since, until), "--since is after --until"
 
 Journeys is cli.Cli {
-  area as "--area WEST,SOUTH,EAST,NORTH", before as "--before DURATION", after as "--after DURATION"
+  area as "--area WEST,SOUTH,EAST,NORTH",
+  max_absence as "--max-absence DURATION",
+  before as "--before DURATION",
+  after as "--after DURATION"
 }
 
 fn is_period(since: Moment?, until: Moment?) -> Bool {
@@ -157,6 +161,7 @@ fn run(command: Command) {
     :journeys(store, options) => report.journeys(
       open_to_read(store),
       Region(options.area, period(options.since, options.until)),
+      options.max_absence,
       options.before,
       options.after,
     )

@@ -297,6 +297,7 @@ data Query {
   question: Question,
   has_since: Bool,
   has_until: Bool,
+  max_absence: HalfMinutes?,
   before: HalfMinutes?,
   after: HalfMinutes?,
 }
@@ -317,7 +318,9 @@ fn Query.period_options(self) -> Text {
 
 fn Query.search_options(self) -> Text {
   Question { west, east, rows, .. } = @asked()
-  "--area {west * 60},{rows[0]},{east * 60},{rows[1]}{@period_options()}"
+  var options = "--area {west * 60},{rows[0]},{east * 60},{rows[1]}{@period_options()}"
+  if @max_absence is not none { options.add(" --max-absence {reach(@max_absence)}") }
+  options
 }
 
 fn Query.journey_options(self) -> Text {
@@ -349,11 +352,11 @@ fn expect_model_track(sent: [Sighting], query: Query, name: Str) {
 fn expect_model_search(sent: [Sighting], query: Query) {
   var crossings = "crossing,bird,entered,left,positions_inside\n"
   var journeys = "crossing,bird,phase,time,lat,lon\n"
-  for index, stay in query.asked().crossings(sent, none) {
+  for index, stay in query.asked().crossings(sent, query.max_absence.map(limit => reach(limit))) {
     label = "{index + 1},{stay.name}"
     crossings.add("{label},{stamp(stay.entered)},{stamp(stay.left)},{stay.positions_inside}\n")
     for seen in stay.journey(sent, reach(query.before), reach(query.after)) {
-      journeys.add("{label},{stay.phase_of(seen)},{cells(seen)}\n")
+      journeys.add("{label},{stay.phase_of(seen, query.asked())},{cells(seen)}\n")
     }
   }
 
@@ -766,9 +769,45 @@ test "the period cuts the stays before they're combined" with scenarios {
 }
 
 test "a negative or malformed absence is a wrong command line" with scenarios {
+  (command, absence) = (each("crossings", "journeys"), each("-1h", "2", "soon"))
   with_stopover(() => {
-    result = run_command("crossings db --area -7,36,-6,37 --max-absence {each("-1h", "2", "soon")}")
+    result = run_command("{command} db --area -7,36,-6,37 --max-absence {absence}")
     expect (result.exit_code, result.stdout) == (2, "")
     expect result.stderr.contains("max-absence")
+  })
+}
+
+test "a combined crossing has one journey, with all of its trips" with scenarios {
+  with_stopover(() => {
+    expect output("journeys db --area -7,36,-6,37 --max-absence 2h --before 0s --after 5h").lines()
+      == [
+        "crossing,bird,phase,time,lat,lon",
+        "1,stork,before,2026-04-01T00:00:00Z,36.5,-7.5",
+        "1,stork,inside,2026-04-01T02:00:00Z,36.5,-6.5",
+        "1,stork,away,2026-04-01T04:00:00Z,36.5,-5.5",
+        "1,stork,inside,2026-04-01T06:00:00Z,36.5,-6.5",
+        "1,stork,away,2026-04-01T08:00:00Z,36.5,-5.5",
+        "1,stork,after,2026-04-01T12:00:00Z,36.5,-7.5",
+        "1,stork,after,2026-04-01T16:00:00Z,36.5,-8",
+        "2,crane,before,2026-04-01T03:00:00Z,35.5,-6.5",
+        "2,crane,after,2026-04-01T05:00:00Z,37.5,-6.5",
+        "3,stork,before,2026-04-01T20:00:00Z,36.5,-7.5",
+        "3,stork,inside,2026-04-01T22:00:00Z,36.5,-6.5",
+        "3,stork,after,2026-04-02T00:00:00Z,36.5,-5.5",
+        "3,stork,after,2026-04-02T02:00:00Z,36.5,-4.5",
+      ]
+    expect output(
+      "journeys db --area -7,36,-6,37 --max-absence 12h --since 2026-04-01T08:00:00Z --before 3h --after 0s"
+    ).lines()
+      == [
+        "crossing,bird,phase,time,lat,lon",
+        "1,stork,before,2026-04-01T06:00:00Z,36.5,-6.5",
+        "1,stork,before,2026-04-01T08:00:00Z,36.5,-5.5",
+        "1,stork,away,2026-04-01T12:00:00Z,36.5,-7.5",
+        "1,stork,away,2026-04-01T16:00:00Z,36.5,-8",
+        "1,stork,away,2026-04-01T20:00:00Z,36.5,-7.5",
+        "1,stork,inside,2026-04-01T22:00:00Z,36.5,-6.5",
+        "1,stork,after,2026-04-02T00:00:00Z,36.5,-5.5",
+      ]
   })
 }

@@ -149,8 +149,10 @@ pub fn Stay.journey(
   shown
 }
 
-pub fn Stay.phase_of(self, seen: Sighting) -> Text {
-  if seen.time() < @entered { "before" } else if seen.time() > @left { "after" } else { "inside" }
+pub fn Stay.phase_of(self, seen: Sighting, question: Question) -> Text {
+  if seen.time() < @entered { return "before" }
+  if seen.time() > @left { return "after" }
+  if question.has_place(seen.row, seen.column, 1) { "inside" } else { "away" }
 }
 
 // Every sighting that was ever added, and whether it's in use.

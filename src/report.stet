@@ -67,16 +67,22 @@ pub fn crossings(store: Store, region: Region, max_absence: Duration?) {
 }
 
 // The crossings have the same numbers as in `crossings`.
-pub fn journeys(store: Store, region: Region, before: Duration?, after: Duration?) {
+pub fn journeys(
+  store: Store,
+  region: Region,
+  max_absence: Duration?,
+  before: Duration?,
+  after: Duration?,
+) {
   stays = search.find_stays(store, region)
-  found = crossings_of(store, stays, none)
+  found = crossings_of(store, stays, max_absence)
   print_table(["crossing", "bird", "phase", "time", "lat", "lon"], add_row => {
     for index, crossing in found {
       var period = Period {}
       if before is some(limit) { period.since = crossing.entered() - limit }
       if after is some(limit) { period.until = crossing.left() + limit }
 
-      walk.journey(store, crossing.stays[0], period, (phase, position) => {
+      walk.journey(store, crossing.stays, period, (phase, position) => {
         (time, lat, lon) = position_cells(position)
         add_row(["{index + 1}", store.roster.names[crossing.bird()], phase.name, time, lat, lon])
       })

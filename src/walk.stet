@@ -107,11 +107,13 @@ pub fn track<E>(store: Store, bird: BirdId, period: Period, visit: fn(Int, Posit
   }
 }
 
-pub type Phase = before | inside | after
+pub type Phase = before | inside | away | after
 
-// Passes on the journey that a stay is part of, as far as `period` or a silence allows. The
-// ends of the stay's own segments are always included.
-pub fn journey<E>(store: Store, stay: Stay, period: Period, visit: fn(Phase, Position) fails E) {
+// Passes on the journey that a crossing's stays are part of, as far as `period` or a silence
+// allows. Everything from the first stay's first segment to the last one's last is always included.
+pub fn journey<E>(store: Store, stays: [Stay], period: Period, visit: fn(Phase, Position) fails E) {
+  require stays.size > 0
+
   // It goes forward in time, and never through too long a silence.
   claim before pass_on<Phase>(_, later, _) {
     if last pass_on<Phase>(_, earlier, _) returned _ {
@@ -119,17 +121,25 @@ pub fn journey<E>(store: Store, stay: Stay, period: Period, visit: fn(Phase, Pos
     }
   }
 
-  var cursor = Cursor(store, stay.bird, journey_start(store, stay, period.since))
-  var inside_to_come = stay.positions_inside
-  until = max(period.until, stay.last_segment.end.time)
+  var cursor = Cursor(store, stays[0].bird, journey_start(store, stays[0], period.since))
+  var stays_begun = 0, inside_to_come = 0
+  until = max(period.until, stays[stays.size - 1].last_segment.end.time)
   loop {
-    // `left` is rounded up, and so could equal the time of a position that's just outside.
+    // The positions inside are counted off, since `left` is rounded up, and so could equal the time
+    // of a position that's just outside.
     current = cursor.position()
-    if current.time < stay.entered {
+    while stays.get(stays_begun) is some(stay) and stay.entered <= current.time {
+      stays_begun += 1
+      inside_to_come += stay.positions_inside
+    }
+
+    if stays_begun == 0 {
       pass_on(Phase.before, current, visit)
     } else if inside_to_come > 0 {
       inside_to_come -= 1
       pass_on(Phase.inside, current, visit)
+    } else if stays_begun < stays.size {
+      pass_on(Phase.away, current, visit)
     } else {
       pass_on(Phase.after, current, visit)
     }

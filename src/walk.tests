@@ -12,7 +12,7 @@ fn journey_over(west: Longitude, east: Longitude, period: Period) -> List<(Phase
   times = List.filled_by(11, index => 10 + index) + [0, 1, 30, 31]
   _ = store.add("tern", times.map(time => at(time, 0, Degrees(time))))
   for stay in search.find_stays(store, Region(Area { west, south: 0, east, north: 0 })) {
-    journey(store, stay, period, (phase, position) => rows.push((phase, position.time)))
+    journey(store, [stay], period, (phase, position) => rows.push((phase, position.time)))
   }
 
   rows
@@ -44,7 +44,7 @@ test "a position that's outside by less than a microsecond's flight isn't called
   var store = small_store(2m), phases = List<Phase>()
   _ = store.add("tern", [at(0, 0, 0), Position { time: minute(0) + 1us, lat: 0, lon: 3 }])
   stay = search.find_stays(store, Region(Area { west: 1, south: 0, east: 2, north: 0 }))[0]
-  journey(store, stay, Period {}, (phase, _) => phases.push(phase))
+  journey(store, [stay], Period {}, (phase, _) => phases.push(phase))
   expect phases == [:before, :after]
 }
 
