@@ -10,12 +10,19 @@ pub type Crossing { pub readonly stays: [Stay] } where stays.size > 0
 
 pub fn Crossing.bird(self) -> BirdId { @stays[0].bird }
 pub fn Crossing.entered(self) -> Moment { @stays[0].entered }
-pub fn Crossing.left(self) -> Moment { @stays[@stays.size - 1].left }
+pub fn Crossing.left(self) -> Moment { @last_stay().left }
 pub fn Crossing.positions_inside(self) -> Int { @stays.sum(stay => stay.positions_inside) }
+
+fn Crossing.last_stay(self) -> Stay { @stays[@stays.size - 1] }
 
 // Returns the crossings in the order that they began, and for equal times, by the birds' names.
 // Without `max_absence`, each stay is a crossing.
 pub fn crossings_of(store: Store, stays: [Stay], max_absence: Duration?) -> List<Crossing> {
+  // Ordering them loses and repeats none.
+  claim if succeeds {
+    last combine(_, stays, max_absence) returned combined and is_permutation(result, combined)
+  }
+
   var found = combine(store, stays, max_absence)
   found.sort_by(crossing => (crossing.entered(), store.roster.names[crossing.bird()][..]))
   found
@@ -23,8 +30,38 @@ pub fn crossings_of(store: Store, stays: [Stay], max_absence: Duration?) -> List
 
 // Each bird's stays have to come together, and in time order.
 fn combine(store: Store, stays: [Stay], max_absence: Duration?) -> List<Crossing> {
+  // Each stay is part of exactly one crossing.
+  claim if succeeds { result.flat_map(crossing => crossing.stays) == stays }
+
+  // A crossing has no absence that's too long, and no trip that wasn't found to be unbroken.
+  claim if succeeds {
+    every crossing in result {
+      every i in 1..crossing.stays.size {
+        are_linked(crossing.stays[i - 1], crossing.stays[i], max_absence)
+      }
+    }
+  }
+
+  // No stopover is counted twice, unless a silence was found in it.
+  claim if succeeds {
+    every i in 1..result.size {
+      are_apart(result[i - 1].last_stay(), result[i].stays[0], max_absence)
+    }
+  }
+
   var crossings = List<Crossing>(), start = 0, cursor: Cursor? = none
   for index, stay in stays {
+    // The stays from `start` on are waiting for the end of their crossing.
+    invariant start <= index and (start < stays.size) == (index < stays.size)
+    invariant crossings.flat_map(crossing => crossing.stays) == stays[..start]
+    invariant every i in start + 1..min(index + 1, stays.size) {
+      are_linked(stays[i - 1], stays[i], max_absence)
+    }
+
+    invariant if crossings.last() is some(last) and stays.get(start) is some(first) {
+      are_apart(last.last_stay(), first, max_absence)
+    }
+
     comes_back = stays.get(index + 1) is some(next)
       and is_back_in_time(stay, next, max_absence)
       and flies_between(store, edit cursor, stay, next)
@@ -37,7 +74,20 @@ fn combine(store: Store, stays: [Stay], max_absence: Duration?) -> List<Crossing
   crossings
 }
 
+spec fn are_linked(earlier: Stay, later: Stay, max_absence: Duration?) -> Bool {
+  is_back_in_time(earlier, later, max_absence) and flies_between(_, _, earlier, later) returned true
+}
+
+spec fn are_apart(earlier: Stay, later: Stay, max_absence: Duration?) -> Bool {
+  not is_back_in_time(earlier, later, max_absence)
+    or flies_between(_, _, earlier, later) returned false
+}
+
 fn is_back_in_time(earlier: Stay, later: Stay, max_absence: Duration?) -> Bool {
+  spec absence = later.entered.micros() - earlier.left.micros()
+  claim result
+    == (earlier.bird == later.bird and max_absence is some(limit) and absence <= limit.micros())
+
   earlier.bird == later.bird
     and max_absence is some(limit)
     and later.entered - earlier.left <= limit
