@@ -3,6 +3,7 @@
 import os
 import subprocess
 import time
+from collections import Counter
 
 PROGRAM = os.environ["PROGRAM"]
 BIRDS = 200
@@ -56,3 +57,18 @@ assert run("withdrawn", "db")[1:] == sorted(bad.splitlines()[1:])
 assert run("restore", "db", stdin=bad) == ["restored 600,000 positions, skipped 0 repeats"]
 assert run("check", "db")[0].startswith("ok: 200 birds, 1,000,000 positions")
 assert run("journeys", "db", "--area", strip) == journeys
+
+# Each bird rests in a marsh and feeds outside it for half of each day. One trip has a long silence.
+hours = [hour for hour in range(HOURS) if not 2414 <= hour < 2420]
+rows = (f"bird{bird:03},{TIMES[hour]},{hour % 24 // 12},0\n" for hour in hours for bird in range(BIRDS))
+run("init", "marsh")
+run("add", "marsh", stdin="bird,time,lat,lon\n" + "".join(rows))
+search = ["marsh", "--area", "0,0,0,0", "--max-absence", "13h"]
+assert [row.split(",", 1)[1] for row in run("crossings", *search)[1:]] == [
+    f"bird{bird:03},{TIMES[entered]},{TIMES[left]},{inside}"
+    for entered, left, inside in [(0, 2411, 101 * 12), (2424, HOURS - 1, 107 * 12 + 8)]
+    for bird in range(BIRDS)
+]
+
+phases = Counter(row.split(",")[2] for row in run("journeys", *search)[1:])
+assert phases == {"before": 4 * BIRDS, "inside": 2504 * BIRDS, "away": 207 * 12 * BIRDS, "after": 2 * BIRDS}
