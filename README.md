@@ -45,9 +45,9 @@ stork,2,2026-04-03T09:00:00Z,43.2,-1.5
 | `journeys STORE --area WEST,SOUTH,EAST,NORTH` | Prints the journey around each crossing. `--before 2h` and `--after 48h` shorten it. |
 | `check STORE` | Reads every page, and checks the chains and the trees against each other. |
 
-`track`, `crossings` and `journeys` take `--since` and `--until`. The exit code is 1 for a refused
-batch or an unknown bird, 2 for a wrong command line, 3 for a file error and 4 for a damaged store. It's
-101 if a command saved its batch but couldn't print that it had.
+`track`, `crossings` and `journeys` take `--since` and `--until`, and the last two take `--max-absence`.
+The exit code is 1 for a refused batch or an unknown bird, 2 for a wrong command line, 3 for a file error
+and 4 for a damaged store. It's 101 if a command saved its batch but couldn't print that it had.
 
 A batch that isn't empty has to end with a line break, LF or CRLF. Otherwise it may have been cut short,
 so all of it is refused. A cut that falls just after a row's line break can't be told from a shorter
@@ -85,6 +85,40 @@ stork,2026-04-01T07:00:00Z,0,0
 `restore` takes rows of that list. It would refuse this one until the correction is withdrawn, since the
 stork can't be in two places at one time.
 
+### Counting a stopover once
+
+A stork that flies out of a marsh to feed makes a new crossing each time that it returns. With
+`--max-absence`, its stays count as one crossing if it's back within that time.
+
+```console
+$ ./flights init marsh
+$ ./flights add marsh <<END
+bird,time,lat,lon
+stork,2026-04-01T00:00:00Z,36.5,-7.5
+stork,2026-04-01T02:00:00Z,36.5,-6.5
+stork,2026-04-01T04:00:00Z,36.5,-5.5
+stork,2026-04-01T06:00:00Z,36.5,-6.5
+stork,2026-04-01T08:00:00Z,36.5,-5.5
+END
+added 5 positions, skipped 0 repeats
+$ ./flights crossings marsh --area -7,36,-6,37
+crossing,bird,entered,left,positions_inside
+1,stork,2026-04-01T01:00:00Z,2026-04-01T03:00:00Z,1
+2,stork,2026-04-01T05:00:00Z,2026-04-01T07:00:00Z,1
+$ ./flights crossings marsh --area -7,36,-6,37 --max-absence 2h
+crossing,bird,entered,left,positions_inside
+1,stork,2026-04-01T01:00:00Z,2026-04-01T07:00:00Z,2
+$ ./flights journeys marsh --area -7,36,-6,37 --max-absence 2h
+crossing,bird,phase,time,lat,lon
+1,stork,before,2026-04-01T00:00:00Z,36.5,-7.5
+1,stork,inside,2026-04-01T02:00:00Z,36.5,-6.5
+1,stork,away,2026-04-01T04:00:00Z,36.5,-5.5
+1,stork,inside,2026-04-01T06:00:00Z,36.5,-6.5
+1,stork,after,2026-04-01T08:00:00Z,36.5,-5.5
+```
+
+A silence longer than the store's `--max-silence` still ends a crossing, in the area or on a trip.
+
 ## How it works
 
 A store is one file of checksummed 4 KiB pages, with an undo journal beside it during a commit
@@ -95,6 +129,8 @@ Each leaf page bundles up to 212 consecutive positions of one bird, and links to
 time (`leaf`, `chain`, `flight_store`). An R-tree indexes the leaves' bounds in space and time
 (`spatial`), and a B+ tree finds the leaf for a bird and a time (`directory`). A search clips each
 segment of the leaves that it reaches (`search`, `clip`), and a journey follows the links (`walk`).
+To combine two stays, a search follows the links between them too, if the trip is long enough to hide a
+silence (`crossing`).
 
 A withdrawn position leaves its chain (`withdrawal`) for a B+ tree of its own, which no search or journey
 reads (`withdrawn`). A page that's left empty goes on a free list, and is used again.
@@ -104,6 +140,8 @@ On one machine, ten million positions of 1,000 birds took 3 s and 250 MB of memo
 Among 8.7 million positions, withdrawing or restoring a million took 0.7 s if they were in long runs and
 2.7 s if they were scattered, where adding them late took 0.5 s and 4 s. With those withdrawn, a small
 search or a one-row batch took 2 to 4 ms. Withdrawing or restoring all 8.7 million took 4 s and 1 GB.
+A search that found 84,000 stays in a store of that size took 0.3 s, or 0.4 s with `--max-absence 24h`.
+Absences of months cost more: combining 350 birds' spring and autumn visits took 96 ms in place of 13.
 
 ## What's proved
 
@@ -155,10 +193,17 @@ tested. So are reading a batch or an option, and printing an answer.
   and the bounds that are computed for a node contain its children's.
 - A search passes over no node or leaf whose bounds contain a flight through the region, as long as
   those above it contain it too. It tries every segment of each leaf that it reaches.
-- Each part of a segment that's inside either begins a crossing, or lengthens that bird's last one if it
+- Each part of a segment that's inside either begins a stay, or lengthens that bird's last one if it
   starts at the position where that one's last segment ends.
 - Keeping the tree's bounds up to date, taking each part of a bird's flight once and in time order, and
-  returning all of the crossings that were found, in order, are only tested.
+  passing on all of the stays that were found, by bird and then by time, are only tested.
+
+**A stopover once**
+- Each of those stays is part of exactly one crossing, and a crossing's stays are all one bird's.
+- Two of a bird's stays in a row are in one crossing exactly when `--max-absence` is given, the absence
+  is at most that, and a look for too long a silence between them found none.
+- Finding such a silence is only tested. So are a combined crossing's times and count, the order of the
+  crossings, and that no position outside the area is counted or marked as inside.
 
 **No joining across a silence**
 - A segment joins two consecutive positions exactly when the silence between them is within the limit,
@@ -181,6 +226,8 @@ tested. So are reading a batch or an option, and printing an answer.
 
 - Chains, the trees and the ledger are compared with plain models, on generated input. So is the whole
   output of `track`, `crossings` and `journeys`, with and without each of their options.
+- Generated flights of a few microseconds, whose times are rounded, have just the right positions
+  counted and marked as inside. A silence at each point of one trip keeps its stays apart.
 - Generated mixes of `add`, `withdraw` and `restore` get a model's counts, refusals and withdrawn list,
   and leave a store that answers as a new one with just the positions in use does. Withdrawing and
   restoring the same rows stops growing a store after a few rounds, for five patterns of rows.

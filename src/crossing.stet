@@ -16,7 +16,7 @@ pub fn Crossing.positions_inside(self) -> Int { @stays.sum(stay => stay.position
 fn Crossing.last_stay(self) -> Stay { @stays[@stays.size - 1] }
 
 // Returns the crossings in the order that they began, and for equal times, by the birds' names.
-// Without `max_absence`, each stay is a crossing.
+// Each bird's stays have to come together, in time order. Without `max_absence`, none is combined.
 pub fn crossings_of(store: Store, stays: [Stay], max_absence: Duration?) -> List<Crossing> {
   // Ordering them loses and repeats none.
   claim if succeeds {
@@ -28,7 +28,6 @@ pub fn crossings_of(store: Store, stays: [Stay], max_absence: Duration?) -> List
   found
 }
 
-// Each bird's stays have to come together, and in time order.
 fn combine(store: Store, stays: [Stay], max_absence: Duration?) -> List<Crossing> {
   // Each stay is part of exactly one crossing.
   claim if succeeds { result.flat_map(crossing => crossing.stays) == stays }
