@@ -146,14 +146,15 @@ Absences of months cost more: combining 350 birds' spring and autumn visits took
 ## What's proved
 
 Each proof is about one operation, and the pages that it reads and stores. None is about a whole store
-over its life. That a page reads back as it was stored, and that a valid command succeeds, are only
-tested. So are reading a batch or an option, and printing an answer.
+over its life. It's only tested that a page reads back as it was stored, that nothing else overwrites or
+frees it while it's in use, and that a valid command succeeds. The same goes for reading a batch or an
+option, and for printing an answer.
 
 **Each position once, in time order**
 - When `add` succeeds, each position that it read was found among the withdrawn ones, was already in one
   of its bird's leaves, or has been saved in one. That leaf keeps its other positions, gains only the
-  batch's, has each once and in order, and still ends before the next leaf begins. A merge is refused
-  only for two places at one time.
+  batch's, has each once and in order, and still ends before the next leaf begins. Merging rows with
+  a leaf's positions is refused only if that would put the bird in two places at one time.
 - A leaf that outgrows its page is cut into leaves with the same positions in the same order. They're
   all stored, and linked both ways in its place. The spatial tree changes no leaf's positions or its
   links in the chain.
@@ -162,16 +163,15 @@ tested. So are reading a batch or an option, and printing an answer.
 
 **In use or withdrawn**
 - When `withdraw` succeeds, each row that wasn't found among the withdrawn positions was in one of its
-  bird's leaves, which has been freed or saved without it. That leaf loses only the batch's positions,
-  and gains none. A freed leaf's neighbors are linked to each other.
-- The positions that `withdraw` takes from a chain are exactly those that it has the withdrawn tree
-  insert. Those that `restore` finds in that tree are exactly those that it has the tree remove, and
-  puts in the chain as `add` does.
-- Of the three kinds of batch, only `restore` has that tree remove anything. `add` passes on to the
-  chain no row that it found there.
-- That the tree finds, inserts and removes the right positions is only tested. So are keeping the
-  directory and the spatial tree up to date, freeing only pages that are out of use, the counts that are
-  printed, and that `restore` refuses an unknown row.
+  bird's leaves. That leaf is saved without it, or if nothing is left, its neighbors are linked to each
+  other. It loses only the batch's positions, and gains none.
+- `withdraw` asks the withdrawn tree to keep exactly the positions that it takes from a chain.
+- `restore` puts exactly the rows that it finds in that tree back in the chain, as `add` would, and asks
+  the tree to remove them. No other batch asks it to remove anything.
+- `add` skips each row that it finds in that tree.
+- That the tree finds, keeps and removes the right positions is only tested. So is updating the directory
+  and the spatial tree, which is needed to keep a withdrawn position out of every answer. So are the
+  printed counts, and that `restore` refuses an unknown row.
 
 **All of a batch or none**
 - A batch to add, withdraw or restore has one commit, and is acknowledged only after that succeeds. A
@@ -183,27 +183,33 @@ tested. So are reading a batch or an option, and printing an answer.
   it back. That removes the journal only after the file has the journal's size and pages, and has been
   synced.
 - Only creating a store, opening it and committing can write to files.
-- That this order survives a crash, that a saved journal reads back, that the comparison tells which
-  journal belongs, and that the lock is held to the end, are only tested.
+- These proofs give the order of the steps. That this order survives a crash is only tested. So are that
+  a commit is skipped only if nothing changed, that it includes the trees' new roots, that a saved journal
+  reads back, that another version's journal is recognized, and that the lock is held to the end.
+- It isn't proved that the lock, the journal and the pages are all one store's. They may not be if the
+  folder is replaced during a batch, and a kill can then ruin either store (REVIEWS.md).
 
 **Every crossing, and no other**
 - For one segment, a search finds exactly the points that are inside the area and the period, with no
   rounding, on either side of the antimeridian. Their times are then rounded up to a microsecond.
-- A leaf is filed under bounds that contain all of its segments, including the one to the next leaf,
-  and the bounds that are computed for a node contain its children's.
-- A search passes over no node or leaf whose bounds contain a flight through the region, as long as
-  those above it contain it too. It tries every segment of each leaf that it reaches.
-- Each part of a segment that's inside either begins a stay, or lengthens that bird's last one if it
-  starts at the position where that one's last segment ends.
-- Keeping the tree's bounds up to date, taking each part of a bird's flight once and in time order, and
-  passing on all of the stays that were found, by bird and then by time, are only tested.
+- The bounds that are computed for a leaf contain all of its segments, including the one to the next
+  leaf. Those computed for a node of the spatial tree contain its children's.
+- If a leaf is in that tree, and its bounds and those above it are up to date, a search reaches it
+  whenever it has a flight through the area in the period. It tries every segment of each leaf that it
+  reaches.
+- Each part of a segment that's inside lengthens the bird's last stay, if it carries straight on from
+  that stay's last segment. Otherwise it begins a new stay.
+- That every leaf is in the tree, under bounds that are up to date, is only tested. So are taking each
+  part of a bird's flight once and in time order, and passing on all of the stays, by bird and then by time.
 
 **A stopover once**
-- Each of those stays is part of exactly one crossing, and a crossing's stays are all one bird's.
+- Each stay that a search returns is part of exactly one crossing, and a crossing's stays are all one
+  bird's.
 - Two of a bird's stays in a row are in one crossing exactly when `--max-absence` is given, the absence
-  is at most that, and a look for too long a silence between them found none.
-- Finding such a silence is only tested. So are a combined crossing's times and count, the order of the
-  crossings, and that no position outside the area is counted or marked as inside.
+  is at most that, and no silence longer than `--max-silence` was found between them.
+- Finding such a silence is only tested, so it isn't proved that a combined crossing never spans one.
+  Also only tested are a combined crossing's times and count, the order of the crossings, and that no
+  position outside the area is counted or marked as inside.
 
 **No joining across a silence**
 - A segment joins two consecutive positions exactly when the silence between them is within the limit,
@@ -215,7 +221,7 @@ tested. So are reading a batch or an option, and printing an answer.
 ## What's checked as it runs
 
 - Each page that's read has to match its own checksum, and the ledger's if that has one. It's proved
-  that loading a page makes both checks, and that storing one updates the ledger. Saving the ledger and
+  that decoding a page makes both checks, and that storing one updates the ledger. Saving the ledger and
   reading it back are only tested. NOTES.md says what a ledger can't notice.
 - The time order within and between leaves is checked as they're read, and so is the journal's checksum.
 - Only `check` finds damage in pages that a command doesn't read, or compares every link and bound
