@@ -1,7 +1,7 @@
 // These tests run the real main on a simulated machine.
 import server/scenarios {
-  CommandResult, check_all_or_nothing, check_concurrent, read_file_bytes, remove_file, run_command,
-  set_disk_fault, write_file,
+  CommandResult, HostProcess, check_all_or_nothing, check_concurrent, main_host, read_file_bytes,
+  remove_file, run_command, set_disk_fault, start_command, write_file,
 }
 import ./model { History, Question, Sighting }
 import ./samples { minute }
@@ -809,5 +809,30 @@ test "a combined crossing has one journey, with all of its trips" with scenarios
         "1,stork,inside,2026-04-01T22:00:00Z,36.5,-6.5",
         "1,stork,after,2026-04-02T00:00:00Z,36.5,-5.5",
       ]
+  })
+}
+
+const replaced = failure(3, "the store was moved or replaced. Send the batch again")
+
+fn result_of(process: HostProcess) -> CommandResult {
+  exit_code = process.wait_for_exit(1m) else panic("nothing holds the command up")
+  CommandResult { exit_code, stdout: process.stdout(), stderr: process.stderr() }
+}
+
+test "a batch isn't acknowledged if a backup was restored while it waited" with scenarios {
+  with_store(() => {
+    backup = saved_pages()
+    lock = main_host().run_function(() => io.lock("db/"))
+    waiting = start_command("add db late.csv")
+    scenarios.wait(1s)
+
+    waiting.signal(:stop)
+    main_host().run_function(() => io.rename("db", "old"))
+    write_file("db/pages", backup)
+    _ = take lock
+    waiting.signal(:cont)
+
+    expect result_of(waiting) == replaced
+    expect saved_pages() == backup and read_file_bytes("old/pages") == backup
   })
 }
