@@ -24,6 +24,8 @@
    withdrawn one back.
 10. Each crossing found without `--max-absence` is part of exactly one crossing found with it, of the
     same bird. No position outside the area is counted or marked as inside.
+11. Each command reads and writes just one store, whatever happens to its path meanwhile. After any
+    kill, each store is sound and has every batch that was acknowledged for it.
 
 ## Other rules
 - Each store has its own limit on a silence, which is set when it's made and is 6 hours by default. A
@@ -87,6 +89,11 @@
 - A store may not be copied while `add` runs, and README.md has a safe way. Such a copy may be damaged,
   or may keep that commit's journal. If it's refreshed before another commit, it looks just like a store
   that was killed, and silently lacks that one batch.
+- A batch opens its store once it has read all of its input, and before it waits for its turn. If STORE
+  then comes to name another folder, other pages or nothing, the store counts as replaced, even for a
+  batch of repeats. A store that's moved and linked back doesn't. A query answers from the store that it
+  opened, or exits with 3 if that was removed before its turn.
+- `pages` may be a link only if it leads straight to a file in the store's folder, by a relative path.
 - `init` never replaces a store, and a store's settings can't be changed.
 - A query that meets a damaged page stops there, so the rows that it has printed may be incomplete.
   Nothing repairs a damaged store.

@@ -47,7 +47,8 @@ stork,2,2026-04-03T09:00:00Z,43.2,-1.5
 
 `track`, `crossings` and `journeys` take `--since` and `--until`, and the last two take `--max-absence`.
 The exit code is 1 for a refused batch or an unknown bird, 2 for a wrong command line, 3 for a file error
-and 4 for a damaged store. It's 101 if a command saved its batch but couldn't print that it had.
+or a replaced store, and 4 for a damaged store. It's 101 if a command saved its batch but couldn't print
+that it had.
 
 A batch that isn't empty has to end with a line break, LF or CRLF. Otherwise it may have been cut short,
 so all of it is refused. A cut that falls just after a row's line break can't be told from a shorter
@@ -186,8 +187,12 @@ option, and for printing an answer.
 - These proofs give the order of the steps. That this order survives a crash is only tested. So are that
   a commit is skipped only if nothing changed, that it includes the trees' new roots, that a saved journal
   reads back, that another version's journal is recognized, and that the lock is held to the end.
-- It isn't proved that the lock, the journal and the pages are all one store's. They may not be if the
-  folder is replaced during a batch, and a kill can then ruin either store (REVIEWS.md).
+
+**One store for each command**
+- A command opens its store's folder at most once. Apart from reading a batch's input and checking for a
+  replacement, it reaches files only through that open folder, and never by a path.
+- A batch is only acknowledged once it has passed the check that STORE still names its store, and it
+  writes no page after that. That this check notices a replacement is only tested.
 
 **Every crossing, and no other**
 - For one segment, a search finds exactly the points that are inside the area and the period, with no
@@ -240,6 +245,8 @@ option, and for printing an answer.
 - Each kind of batch is all done or not at all after simulated kills, power cuts and disk failures, and
   after real kills that have to land in the middle of a commit. Commands that run at once act as if they
   took turns, and a writer gets its turn in a crowd of readers.
+- A store is moved, removed or relinked before each file operation of `init`, `add`, `withdraw` and
+  `track`. One of the two stores is always untouched, and the other is sound unless it was removed.
 - A journal from an interrupted commit, put beside any finished version of the pages, changes nothing.
 - With each page of a small store put back in turn as it was before a batch, `check` reports damage, and
   a query either gives the right answer or stops.

@@ -4,6 +4,7 @@ part withdrawal
 import bytes { Bytes }
 import ./chain { Part, divide, link_back, position_after_part }
 import ./directory { Directory }
+import ./home { Access }
 import ./leaf { Leaf }
 import ./pager { Damaged, PageId, Pager }
 import ./position { Position }
@@ -45,7 +46,7 @@ pub fn create(folder: Path, settings: Settings) {
   })
 }
 
-pub fn open(folder: Path, access: pager.Access) -> Store {
+pub fn open(folder: Path, access: Access) -> Store {
   pages = pager.open(folder, access)
   Root { settings, last_roster_page, directory, spatial, withdrawn_root } =
     pages.load<Root>(pager.root_page)
@@ -58,7 +59,7 @@ pub fn open(folder: Path, access: pager.Access) -> Store {
 pub fn Store.commit(take self) {
   claim if succeeds and @pages.has_changes() { Pager.commit returned _ }
 
-  if not @pages.has_changes() { return }
+  if not @pages.has_changes() { return @pages.confirm() }
 
   root = Root {
     settings: @settings,

@@ -6,6 +6,7 @@ import time
 import ./audit
 import ./batch
 import ./flight_store { Action, Settings, Tally }
+import ./home
 import ./leaf
 import ./pager
 import ./region { Area, Period, Region }
@@ -91,6 +92,12 @@ fn apply_batch(action: Action, folder: Path, file: Path?) {
   claim before flight_store.Store.apply(_, _, _, _) { flight_store.Store.commit never called }
   claim before Console.print(_) { flight_store.Store.commit returned _ }
 
+  // Since its last write, the path has been seen to name the store that was opened.
+  claim before Console.print(_) {
+    last home.Home.confirm returned _
+      and after pager.Pager.write_changes(_, _) returned _ { home.Home.confirm returned _ }
+  }
+
   // That commit has every bird's rows.
   claim before flight_store.Store.commit(_) {
     last batch.read returned rows and every name, positions in rows.by_bird {
@@ -140,6 +147,32 @@ fn check(store: flight_store.Store) {
 }
 
 fn run(command: Command) {
+  // A command opens one folder, and reaches the store's files through it alone.
+  claim home.Home.new.calls.size + io.Folder.open_or_create.calls.size <= 1
+  claim never uses files except [
+    home.Home.new,
+    home.Home.open_pages,
+    home.Home.confirm,
+    home.Home.explain,
+    io.Folder.open_or_create,
+    io.Folder.lock,
+    io.Folder.exists,
+    io.Folder.read,
+    io.Folder.save,
+    io.Folder.save_new,
+    io.Folder.remove,
+    io.Folder.sync,
+    io.File.lock,
+    io.File.unlock,
+    io.File.size,
+    io.File.read_exact,
+    io.File.write_at,
+    io.File.resize,
+    io.File.sync,
+    io.reader_or_stdin,
+    batch.read,
+  ]
+
   match command {
     :init(store, options) => flight_store.create(store.path(), Settings {
       max_silence: options.max_silence,
@@ -193,6 +226,7 @@ fn main() -> u8 {
         complain(:refused, "no such position: {bird.name} at {time.Timestamp.of(bird.time)}")
       report.UnknownBird(bird) => complain(:refused, "there's no bird named {bird.name}")
       io.Error(error) => complain(:file, error.unquoted())
+      home.Replaced(_) => complain(:file, "the store was moved or replaced while this command ran")
       pager.Damaged(damage) => complain(:damage, "page {damage.page} is damaged: {damage.problem}")
       pager.DamagedJournal(_) => complain(:damage, "the journal is damaged")
       pager.ForeignJournal(_) => complain(

@@ -814,7 +814,7 @@ test "a combined crossing has one journey, with all of its trips" with scenarios
   })
 }
 
-const replaced = failure(3, "the store was moved or replaced. Send the batch again")
+const replaced = failure(3, "the store was moved or replaced while this command ran")
 
 fn result_of(process: HostProcess) -> CommandResult {
   exit_code = process.wait_for_exit(1m) else panic("nothing holds the command up")
@@ -859,7 +859,7 @@ fn Replacement.carry_out(self) {
   if self is :relink { file_details.make_symlink("new", "db") } else { io.rename("new", "db") }
 }
 
-const most_file_operations = 70
+const most_file_operations = 100
 
 // Returns none if the command ends before that file operation.
 fn Replacement.during(self, command: Str, operation: Int) -> CommandResult? {
@@ -876,8 +876,10 @@ fn Replacement.during(self, command: Str, operation: Int) -> CommandResult? {
   result
 }
 
-fn files_of(store: Str) -> List<List<u8>?> {
-  ["pages", "journal"].map(name => read_file_bytes("{store}/{name}"))
+// Unlike `read_file_bytes`, this follows a link.
+fn files_of(store: Path) -> List<(Text, List<u8>)> {
+  main_host()
+    .run_function(() => io.list_names(store).map(name => (name, io.read("{store}/{name}"))))
 }
 
 fn leave_a_journal(store: Str) {

@@ -7,6 +7,7 @@
 import bytes { Anywhere, Bytes }
 import crc
 import io
+import ./home { Access, Home }
 import ./ledger { Ledger, Link, Sheet }
 
 pub const page_size = 4096
@@ -48,10 +49,8 @@ pub data ForeignJournal {}
 
 pub data Damaged { page: PageId, problem: Text }
 
-pub type Access = reading | writing
-
 pub type Pager {
-  folder: Path,
+  home: Home,
   file: io.File,
   lock: io.Lock,
   pub readonly page_count: Size = 0,
@@ -62,28 +61,28 @@ pub type Pager {
 }
 
 // Fails with :exists if the folder already has pages or a journal.
-pub fn create<T: Bytes<Anywhere>>(folder: Path, root: T) {
-  io.make_folders(folder)
-  _lock = io.lock("{folder}/")
+pub fn create<T: Bytes<Anywhere>>(path: Path, root: T) {
+  folder = io.Folder.open_or_create(path)
+  _lock = folder.lock()
 
   // Another file's journal would be rolled back into this one.
-  if io.exists("{folder}/journal") { fail io.error("{folder}/journal", :exists) }
+  if folder.exists("journal") { fail folder.error("journal", :exists) }
 
   root_image = encode(root_page, root)
   first_sheet = Sheet { checksums: [none, stored_checksum(root_image)] }
   header = Header { page_count: root_page + 1, first_sheet }
-  io.save_new("{folder}/pages", encode(header_page, header) + root_image)
+  folder.save_new("pages", encode(header_page, header) + root_image)
 }
 
 // Waits for its turn: there can be many readers or one writer.
-pub fn open(folder: Path, access: Access) -> Pager {
+pub fn open(path: Path, access: Access) -> Pager {
   // It takes the lock first, and a writer shares that with nobody.
-  claim before read_journal(_) { io.lock(shared: access is :reading) returned _ }
+  claim before read_journal(_) { io.Folder.lock(shared: access is :reading) returned _ }
 
   // No page is used until a journal has been looked for, and a writer has rolled back any it found.
-  claim before read_image(_, _) { read_journal(folder) returned _ }
+  claim before read_image(_, _) { read_journal returned _ }
   claim before Pager.load_version(_, _, _) {
-    last read_journal(folder) returned found
+    last read_journal returned found
       and (access is :reading
         or found is not some(journal)
         or any Pager.roll_back(_, undone) returned _ { identical(undone, journal) })
@@ -96,17 +95,18 @@ pub fn open(folder: Path, access: Access) -> Pager {
   }
 
   // A writer first makes the journal's presence or absence durable.
-  claim before read_journal(_) { access is :reading or io.sync(folder) returned _ }
+  claim before read_journal(_) { access is :reading or io.Folder.sync(_, "") returned _ }
 
   // A reader changes nothing, and sees the journal's pages in place of the file's.
   claim if access is :reading { Pager.roll_back never called }
   claim never uses files except [
     files.read,
-    io.lock,
+    io.Folder.open_to_edit,
+    io.Folder.lock,
     io.File.lock,
     io.File.unlock,
-    io.open_to_write,
-    io.sync,
+    io.Folder.open_to_write,
+    io.Folder.sync,
     Pager.roll_back,
   ]
   claim if succeeds and access is :reading {
@@ -114,19 +114,21 @@ pub fn open(folder: Path, access: Access) -> Pager {
       and (found is not some(journal) or identical(result.changed, journal.originals))
   }
 
-  lock = take_turn(folder, access)
-  file = open_file(folder, access)
+  home = Home(path, access)
+  lock = take_turn(home, access)
 
   // A killed writer may have saved or removed its journal without making that durable. A power cut
   // mustn't reverse it once this writer has relied on it.
-  if access is :writing { io.sync(folder) }
+  if access is :writing { home.folder.sync() }
 
-  var pager = Pager { folder, file, lock }
-  if read_journal(folder) is some(journal) {
+  // The pages are opened last, so that a store that's being removed doesn't just lack its journal.
+  leftover = read_journal(home.folder)
+  var pager = Pager { file: home.open_pages(access), home, lock }
+  if leftover is some(journal) {
     if not journal.fits(read_image(pager.file, header_page)) { fail ForeignJournal {} }
     match access {
       :reading => pager.changed = journal.originals
-      :writing => pager.roll_back(journal)
+      :writing => pager.roll_back(journal) catch failure { pager.home.explain(failure) }
     }
   }
 
@@ -149,20 +151,13 @@ const right_of_way = 10s
 
 // The folder's lock alone would let overlapping readers keep a writer out for good. So whoever is
 // waiting for it holds the file's lock, which those who come later have to get first.
-fn take_turn(folder: Path, access: Access) -> io.Lock {
+fn take_turn(home: Home, access: Access) -> io.Lock {
   is_shared = access is :reading
-  door = open_file(folder, access)
+  door = home.open_pages(access)
   door.lock(shared: is_shared)
-  io.lock("{folder}/", right_of_way, shared: is_shared) catch io.Error { reason: :busy, .. } {
+  home.folder.lock(right_of_way, shared: is_shared) catch io.Error { reason: :busy, .. } {
     door.unlock()
-    io.lock("{folder}/", shared: is_shared)
-  }
-}
-
-fn open_file(folder: Path, access: Access) -> io.File {
-  match access {
-    :reading => io.open("{folder}/pages")
-    :writing => io.open_to_write("{folder}/pages", create: false)
+    home.folder.lock(shared: is_shared)
   }
 }
 
@@ -235,22 +230,28 @@ const freed_twice = "it's listed as free twice"
 
 pub fn Pager.has_changes(self) -> Bool { not @changed.is_empty() }
 
+// Fails with `Replaced` unless the path that was opened still names these pages.
+pub fn Pager.confirm(self) { @home.confirm(@file) }
+
+// If this fails with `Replaced`, the pages that were set aside have all of the changes or none.
 pub fn Pager.commit(take self) {
   // No page is written until the journal is saved, and it's only removed after a successful sync.
-  claim before io.File.write_at(_, _, _) { io.save returned _ }
-  claim before io.remove(_, _) { last io.File.sync returned _ }
+  claim before io.File.write_at(_, _, _) { io.Folder.save returned _ }
+  claim before io.Folder.remove(_, _, _) { last io.File.sync returned _ }
 
   claim if succeeds { Pager.write_changes returned _ }
 
   saved_count = @load<Header>(header_page).page_count
   @store_header()
-  @write_changes(saved_count)
+  @confirm()
+  @write_changes(saved_count) catch io.Error(failure) { @home.explain(failure) }
+  @confirm()
 }
 
 // `saved_count` is how many pages the file has so far.
 fn Pager.write_changes(self, saved_count: Size) {
   // The journal is durable, and has what was read from each page that will be overwritten.
-  claim before io.save(_, _, is_durable) { is_durable }
+  claim before io.Folder.save(_, _, _, _, is_durable) { is_durable }
   claim before save_journal(_, saved) {
     saved.page_count == saved_count and every page, _ in @changed {
       page >= saved_count
@@ -259,14 +260,14 @@ fn Pager.write_changes(self, saved_count: Size) {
   }
 
   // The journal stays until a sync, and unless it's rolling back, that follows every change.
-  claim before io.remove(_, _) { last io.File.sync returned _ }
-  claim before io.remove(_, _) {
+  claim before io.Folder.remove(_, _, _) { last io.File.sync returned _ }
+  claim before io.Folder.remove(_, _, _) {
     write_images failed _ or (are_written(@changed) and is_synced())
   }
 
   // It only succeeds if nothing was rolled back, and the journal is gone for good.
   claim if succeeds { write_images never failed and Pager.roll_back never called }
-  claim if succeeds { io.remove(durable: true) returned _ }
+  claim if succeeds { io.Folder.remove(durable: true) returned _ }
 
   new_header = stored_checksum(@changed[header_page])
   var journal = Journal { page_count: saved_count, originals: Map(), new_header }
@@ -274,7 +275,7 @@ fn Pager.write_changes(self, saved_count: Size) {
     if page < saved_count { journal.originals[page] = read_image(@file, page) }
   }
 
-  save_journal(@folder, journal)
+  save_journal(@home.folder, journal)
   write_images(@file, @changed) catch failure {
     // This gives a full disk its space back. If it fails too, the journal stays for the next
     // writer.
@@ -282,7 +283,7 @@ fn Pager.write_changes(self, saved_count: Size) {
     fail failure
   }
 
-  io.remove("{@folder}/journal")
+  @home.folder.remove("journal")
 }
 
 // Stores the header and the ledger's sheets, which the ledger doesn't list.
@@ -305,32 +306,32 @@ fn Pager.roll_back(self, journal: Journal) {
   }
 
   // The journal stays until the file has its old size and all of those pages, and has been synced.
-  claim before io.remove(_, is_durable) {
+  claim before io.Folder.remove(_, _, is_durable) {
     is_durable
       and last io.File.resize(size: journal.page_count * page_size) returned _
       and are_written(journal.originals)
       and is_synced()
   }
 
-  claim before io.remove(_, _) {
+  claim before io.Folder.remove(_, _, _) {
     after io.File.resize(_, _) returned _ { io.File.sync returned _ }
   }
 
-  claim if succeeds { io.remove returned _ }
+  claim if succeeds { io.Folder.remove returned _ }
 
   @file.resize(journal.page_count * page_size)
   write_images(@file, journal.originals)
-  io.remove("{@folder}/journal")
+  @home.folder.remove("journal")
 }
 
-fn save_journal(folder: Path, journal: Journal) {
+fn save_journal(folder: io.Folder, journal: Journal) {
   contents = bytes.encode(journal)
-  io.save("{folder}/journal", concat([crc.crc32c(0, contents).le_bytes(), contents]))
+  folder.save("journal", concat([crc.crc32c(0, contents).le_bytes(), contents]))
 }
 
 // A journal appears whole or not at all, so one that's unreadable wasn't just cut short by a kill.
-fn read_journal(folder: Path) -> Journal? {
-  saved = io.read("{folder}/journal") catch io.Error { reason: :missing, .. } { return none }
+fn read_journal(folder: io.Folder) -> Journal? {
+  saved = folder.read("journal") catch io.Error { reason: :missing, .. } { return none }
   expected = saved.le32(0) else fail DamagedJournal {}
   if crc.crc32c(0, saved[4..]) != expected { fail DamagedJournal {} }
 

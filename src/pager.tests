@@ -1,3 +1,4 @@
+import file_details
 import sim
 import system { FakeDisk }
 import tasks
@@ -152,6 +153,43 @@ test "a commit is all or nothing, wherever the power fails in it and in its reco
   expect read_notes() == survivor and not io.exists("store/journal")
 }
 
+test "a commit that's cut short after its folder was replaced harms neither store" {
+  create_old_notes()
+  var pager = open("store", :writing)
+  for page in [root_page, pager.allocate()] { pager.store(page, Note { text: "new" }) }
+
+  // It's replaced just after the commit has looked.
+  io.rename("store", "aside")
+  create("store", Note { text: "restored" })
+  pager.store_header()
+  Disk.power_loss_after = each(0..16)
+  pager.write_changes(3) catch _ {}
+  _ = take pager
+  Disk.restart(each(0..6))
+  expect read_notes() == ["restored"]
+
+  io.remove_tree("store")
+  io.rename("aside", "store")
+  expect read_notes() == before or read_notes() == after
+}
+
+test "pages that are swapped within their folder count as replaced" {
+  create_old_notes()
+  var pager = open("store", :writing)
+  pager.store(root_page, Note { text: "new" })
+  io.save("store/pages", io.read("store/pages"))
+  expect pager.commit() fails home.Replaced {}
+  expect read_notes() == before
+}
+
+test "the pages may be a link to a file in their folder" {
+  create_old_notes()
+  io.rename("store/pages", "store/spring")
+  file_details.make_symlink_below(io.Folder.open_to_edit("store"), "pages", "spring")
+  write_notes("new")
+  expect read_notes() == after
+}
+
 test "a commit whose write fails puts the file back at once" {
   create_old_notes()
   original = io.read("store/pages")
@@ -169,7 +207,7 @@ test "a commit whose write fails puts the file back at once" {
 
 test "a damaged journal is neither used nor ignored" {
   create_old_notes()
-  save_journal("store", Journal { page_count: 3, originals: Map() })
+  save_journal(io.Folder.open_to_edit("store"), Journal { page_count: 3, originals: Map() })
   saved = io.read("store/journal")
   io.save("store/journal", saved[..each(0..saved.size)])
   expect open("store", each(Access.all)) fails DamagedJournal {}
@@ -180,7 +218,7 @@ test "a flipped bit in a journal is noticed before anything is rolled back" {
   original = io.read("store/pages")
   var journal = Journal { page_count: 3, originals: Map() }
   journal.originals[root_page] = encode(root_page, Note { text: "old" })
-  save_journal("store", journal)
+  save_journal(io.Folder.open_to_edit("store"), journal)
 
   var saved = io.read("store/journal")
   saved[each(0, 10, 2000, saved.size - 1)] ^= 1
@@ -191,7 +229,7 @@ test "a flipped bit in a journal is noticed before anything is rolled back" {
 
 test "new pages don't adopt a journal that's lying around" {
   io.make_folders("store")
-  save_journal("store", Journal { page_count: 3, originals: Map() })
+  save_journal(io.Folder.open_to_edit("store"), Journal { page_count: 3, originals: Map() })
   expect create("store", Note { text: "" }) fails io.Error { reason: :exists, .. }
 }
 
@@ -275,7 +313,7 @@ test "a journal is used whether the header is old, new or torn" {
   // The commit writes everything, but its journal stays.
   var pager = open("store", :writing)
   pager.store(root_page, Note { text: "new" })
-  Fs.remove.answer_next(:failed(:denied))
+  FileControl.remove_in.answer_next(:failed(:denied))
   expect pager.commit() fails io.Error { .. }
 
   written = io.read("store/pages")
