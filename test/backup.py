@@ -39,6 +39,14 @@ def start_afresh(is_linked=False):
     run("add", "birds", stdin=rows(0))
 
 
+def everything(folder):
+    """Describes all that's in a folder, without following links."""
+    return {
+        path.relative_to(folder): os.readlink(path) if path.is_symlink() else path.is_dir() or path.read_bytes()
+        for path in pathlib.Path(folder).rglob("*")
+    }
+
+
 class BackingUp(unittest.TestCase):
     def test_damage_to_the_store_does_not_reach_the_backup(self):
         for is_linked in (False, True):
@@ -53,6 +61,37 @@ class BackingUp(unittest.TestCase):
         run("add", "birds", stdin=rows(1))
         self.assertFalse(succeeds(BACK_UP))
         self.assertEqual((os.listdir("backup"), positions("backup")), (["pages"], 1))
+
+    def test_however_a_store_is_kept_its_backup_needs_nothing_else_and_is_as_private(self):
+        for layout in [
+            "true",
+            "mv birds disk; ln -s disk birds",
+            'mv birds disk; ln -s "$PWD/disk" birds',
+            "mv birds disk; ln -s disk hop; ln -s hop birds",
+            "mv birds/pages birds/spring; ln -s spring birds/pages",
+        ]:
+            with self.subTest(layout):
+                start_afresh()
+                self.assertTrue(succeeds(f"chmod 750 birds; {layout}") and succeeds(BACK_UP))
+                self.assertTrue(succeeds(": > birds/pages; rm -rf birds disk hop"))
+                self.assertEqual((positions("backup"), os.stat("backup").st_mode & 0o777), (1, 0o750))
+
+    def test_whatever_is_in_the_way_it_fails_and_changes_nothing(self):
+        for obstacle in [
+            "mkdir backup",
+            "mkdir backup; touch backup/journal",
+            "touch backup",
+            "ln -s birds backup",
+            "ln -s nowhere backup",
+            "mv birds elsewhere",
+        ]:
+            for is_linked in (False, True):
+                with self.subTest(obstacle, is_linked=is_linked):
+                    start_afresh(is_linked)
+                    self.assertTrue(succeeds(obstacle))
+                    before = everything(".")
+                    self.assertFalse(succeeds(BACK_UP))
+                    self.assertEqual(everything("."), before)
 
 
 unittest.main()
