@@ -54,7 +54,15 @@ A batch that isn't empty has to end with a line break, LF or CRLF. Otherwise it 
 so all of it is refused. A cut that falls just after a row's line break can't be told from a shorter
 file, so those rows are added. Either way, send the whole file again.
 
-To back a store up, copy it to a new folder while nothing can write to it: `flock -s birds cp -r birds backup`.
+### Backing up
+
+This waits for a running batch, and copies the store `birds` to a new folder, even if `birds` is a link. If
+`backup` exists, it fails and changes nothing. If it fails later, as on a full disk, remove the partial copy.
+
+```sh
+(to="$PWD/backup" && cd ./birds && mkdir -m 700 "$to" && flock -s . cp -RLp . "$to" && sync -f "$to")
+```
+
 To restore it, replace the whole folder.
 
 ### Correcting a wild fix

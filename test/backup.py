@@ -10,7 +10,13 @@ import unittest
 PROGRAM = os.environ["PROGRAM"]
 README = (pathlib.Path(__file__).resolve().parent.parent / "README.md").read_text()
 TOP = os.getcwd()
-BACK_UP = re.search(r"`(flock .*?)`", README)[1]
+
+
+def commands_under(heading):
+    return re.search(f"### {heading}\n.*?```sh\n(.*?)```", README, re.DOTALL)[1]
+
+
+BACK_UP = commands_under("Backing up")
 
 
 def run(*arguments, stdin=""):
