@@ -63,7 +63,24 @@ This waits for a running batch, and copies the store `birds` to a new folder, ev
 (to="$PWD/backup" && cd ./birds && mkdir -m 700 "$to" && flock -s . cp -RLp . "$to" && sync -f "$to")
 ```
 
-To restore it, replace the whole folder.
+### Restoring a backup
+
+This copies `backup`, waits for a running batch, and then puts the copy in the store's place. The store is
+set aside as `birds.old`. If `birds` is a link, that all happens where it leads, and the link stays.
+
+```sh
+(store=$(realpath -e birds) && test -f backup/pages && test ! -e "$store.old" &&
+  mkdir -m 700 "$store.new" && cp -RLp backup/. "$store.new" && sync -f "$store.new" &&
+  flock -s "$store" mv -T "$store" "$store.old" && mv -T "$store.new" "$store" && sync -f "$store")
+```
+
+It changes nothing if the `.old` or the `.new` folder exists. If the store is gone altogether, first make an
+empty folder in its place.
+
+Moving or replacing a store's folder, or pointing its link elsewhere, harms neither store. A batch that had
+opened the old one, or was waiting for it, exits with 3 and says that the store was replaced. The old store
+has all of that batch or none, so send it again. There's one limit: a change in the last instant before a
+batch is acknowledged can't be noticed, and that batch is then only in the store that was set aside.
 
 ### Correcting a wild fix
 
@@ -255,6 +272,8 @@ option, and for printing an answer.
   took turns, and a writer gets its turn in a crowd of readers.
 - A store is moved, removed or relinked before each file operation of `init`, `add`, `withdraw` and
   `track`. One of the two stores is always untouched, and the other is sound unless it was removed.
+- The commands for backing up and restoring are run as they're printed above, with links, with things in
+  the way, and during a batch. A batch is also really killed after its store has been replaced.
 - A journal from an interrupted commit, put beside any finished version of the pages, changes nothing.
 - With each page of a small store put back in turn as it was before a batch, `check` reports damage, and
   a query either gives the right answer or stops.

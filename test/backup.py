@@ -3,13 +3,18 @@
 import os
 import pathlib
 import re
+import signal
 import subprocess
 import tempfile
+import time
 import unittest
 
 PROGRAM = os.environ["PROGRAM"]
 README = (pathlib.Path(__file__).resolve().parent.parent / "README.md").read_text()
 TOP = os.getcwd()
+LARGE_BATCH = 3000
+MAX_TRIES = 200
+REPLACED = "flights: the store was moved or replaced while this command ran\n"
 
 
 def commands_under(heading):
@@ -17,6 +22,7 @@ def commands_under(heading):
 
 
 BACK_UP = commands_under("Backing up")
+RESTORE = commands_under("Restoring a backup")
 
 
 def run(*arguments, stdin=""):
@@ -51,6 +57,41 @@ def everything(folder):
         path.relative_to(folder): os.readlink(path) if path.is_symlink() else path.is_dir() or path.read_bytes()
         for path in pathlib.Path(folder).rglob("*")
     }
+
+
+def writer_stopped_in_commit(is_linked, backs_up):
+    """Starts afresh until a large batch is caught with its journal saved."""
+    for _ in range(MAX_TRIES):
+        start_afresh(is_linked)
+        assert not backs_up or succeeds(BACK_UP)
+        run("add", "birds", stdin=rows(1))
+        pathlib.Path("batch.csv").write_text(rows(2, LARGE_BATCH))
+        writer = subprocess.Popen(
+            [PROGRAM, "add", "birds", "batch.csv"], stdout=subprocess.PIPE, stderr=subprocess.PIPE, text=True
+        )
+        while writer.poll() is None and not os.path.exists("birds/journal"):
+            time.sleep(0.00001)
+        writer.send_signal(signal.SIGSTOP)
+        if writer.returncode is None:
+            os.waitid(os.P_PID, writer.pid, os.WSTOPPED | os.WEXITED | os.WNOWAIT)
+        if os.path.exists("birds/journal"):
+            return writer
+        finish(writer, signal.SIGKILL)
+    raise AssertionError(f"none of {MAX_TRIES} batches was stopped in its commit")
+
+
+def finish(writer, how=signal.SIGCONT):
+    writer.send_signal(how)
+    stdout, stderr = writer.communicate()
+    return writer.returncode, stdout, stderr
+
+
+def check_waits_for(writer, commands):
+    shell = subprocess.Popen(["sh", "-c", commands])
+    time.sleep(0.5)
+    has_waited = shell.poll() is None
+    assert finish(writer) == (0, f"added {LARGE_BATCH:,} positions, skipped 0 repeats\n", "")
+    assert shell.wait() == 0 and has_waited
 
 
 class BackingUp(unittest.TestCase):
@@ -98,6 +139,47 @@ class BackingUp(unittest.TestCase):
                     before = everything(".")
                     self.assertFalse(succeeds(BACK_UP))
                     self.assertEqual(everything("."), before)
+
+    def test_it_waits_for_a_running_batch(self):
+        for is_linked in (False, True):
+            check_waits_for(writer_stopped_in_commit(is_linked, backs_up=False), BACK_UP)
+            self.assertEqual(positions("backup"), 2 + LARGE_BATCH)
+
+
+class Restoring(unittest.TestCase):
+    def test_it_waits_for_a_running_batch_and_keeps_the_backup_and_the_old_store(self):
+        for is_linked in (False, True):
+            check_waits_for(writer_stopped_in_commit(is_linked, backs_up=True), RESTORE)
+            run("add", "birds", stdin=rows(3, 5))
+            stores = ["backup", "birds", os.path.realpath("birds") + ".old"]
+            self.assertEqual([positions(store) for store in stores], [1, 6, 2 + LARGE_BATCH])
+            self.assertEqual(os.path.islink("birds"), is_linked)
+
+    def test_whatever_is_in_the_way_it_fails_and_changes_nothing(self):
+        for obstacle in ["mkdir birds.old", "mkdir birds.new", "rm -r backup", "rm -r birds"]:
+            with self.subTest(obstacle):
+                start_afresh()
+                self.assertTrue(succeeds(BACK_UP) and succeeds(obstacle))
+                before = everything(".")
+                self.assertFalse(succeeds(RESTORE))
+                self.assertEqual(everything("."), before)
+
+    def test_replacing_a_store_without_waiting_harms_neither(self):
+        for is_linked, commands, old in [
+            (False, "mv birds old && cp -r backup birds", "old"),
+            (True, "cp -r backup other && ln -sfn other birds", "large disk/store"),
+        ]:
+            for how, outcome, kept in [
+                (signal.SIGKILL, (-9, "", ""), 2),
+                (signal.SIGCONT, (3, "", REPLACED), 2 + LARGE_BATCH),
+            ]:
+                with self.subTest(commands, how=how):
+                    writer = writer_stopped_in_commit(is_linked, backs_up=True)
+                    self.addCleanup(writer.kill)
+                    self.assertTrue(succeeds(commands))
+                    run("add", "birds", stdin=rows(3, 5))
+                    self.assertEqual(finish(writer, how), outcome)
+                    self.assertEqual((positions("birds"), positions(old)), (6, kept))
 
 
 unittest.main()
