@@ -407,6 +407,26 @@ test "a reader that needs another reader isn't stuck behind a waiting writer" {
   expect read_notes() == after
 }
 
+fn write_after(delay: Duration) {
+  _ = tasks.sleep(delay)
+  write_notes("new")
+}
+
+test "eight waiting writers hold a reader back no longer than one does" {
+  sim.set_max_delay(0ms)
+  create_old_notes()
+  _ = tasks.all(
+    () => {
+      _unread = open("store", :reading)
+      _ = tasks.sleep(1s)
+      expect time_to_open(:reading) <= 10s
+      _ = tasks.sleep(1s)
+      expect time_to_open(:reading) == 0s
+    },
+    () => tasks.map(List.filled(8, 10ms), delay => write_after(delay)),
+  )
+}
+
 test "freed pages are used again before the file grows, even after a commit" {
   create_old_notes()
   write_notes("old")
