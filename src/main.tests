@@ -839,6 +839,24 @@ test "a batch isn't acknowledged if a backup was restored while it waited" with 
   })
 }
 
+test "a batch that's suspended after a long wait holds nobody up" with scenarios {
+  with_store(() => {
+    lock = main_host().run_function(() => io.lock("db/", shared: true))
+    suspended = start_command("add db late.csv")
+    scenarios.wait(1s)
+    next = start_command("add db mixed.csv")
+    scenarios.wait(35s)
+    expect [suspended, next].all(batch => batch.stderr().contains("waiting for the lock on db"))
+
+    suspended.signal(:stop)
+    _ = take lock
+    expect result_of(next).exit_code == 0
+    _ = output("check db")
+    suspended.signal(:cont)
+    expect result_of(suspended).exit_code == 0
+  })
+}
+
 // The ways for the path `db` to stop naming one store, and name the one in `new`.
 type Replacement = move | relink | remove
 

@@ -427,6 +427,59 @@ test "eight waiting writers hold a reader back no longer than one does" {
   )
 }
 
+type Seconds = Int where 1 <= it <= 25
+
+test "whenever writers come, readers lose about 10 seconds in all until one has its turn" (
+  arrivals: [Seconds?; 4],
+) {
+  sim.set_max_delay(0ms)
+  create_old_notes()
+  delays = arrivals.filter_map(arrival => arrival.map(seconds => 1s * seconds))
+  _ = tasks.all(
+    () => {
+      _unread = open("store", :reading)
+      var lost = 0s
+      for _ in 0..60 {
+        _ = tasks.sleep(500ms)
+        lost += time_to_open(:reading)
+      }
+
+      expect lost <= 10.2s
+    },
+    () => tasks.map(delays, delay => write_after(delay)),
+  )
+
+  expect read_notes().size == 2 + delays.size
+}
+
+test "whenever writers come, each gets its turn between readers that overlap" (
+  holds: [Millis; 3],
+  arrivals: [Millis; 3],
+) {
+  create_old_notes()
+  end = Clock.monotonic() + 4s
+  _ = tasks.all(
+    () => tasks.map(arrivals, arrival => {
+      _ = tasks.sleep(1ms * arrival)
+      expect time_to_open(:writing) < 2s
+    }),
+    () => tasks.map(holds, hold => keep_opening(:reading, 1ms * hold, end)),
+  )
+}
+
+test "writers get their turn between readers that overlap, once a long one has left" {
+  create_old_notes()
+  start = Clock.monotonic()
+  _ = tasks.all(
+    () => keep_opening(:reading, 15s, start + 1s),
+    () => tasks.map([1009ms, 1430ms], hold => keep_opening(:reading, hold, start + 30s)),
+    () => {
+      _ = tasks.map([1s, 16s], delay => write_after(delay))
+      expect Clock.monotonic() - start < 20s
+    },
+  )
+}
+
 test "freed pages are used again before the file grows, even after a commit" {
   create_old_notes()
   write_notes("old")
