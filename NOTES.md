@@ -1,9 +1,9 @@
 # Notes
 
 ## Open questions about the spec
-- Should `--max-absence` combine two stays with too long a silence between them? It doesn't, because of
-  rule 4, and because no known flight takes the bird out and back. So a stopover counts twice if the tag
-  falls silent during it, inside the area or on a trip.
+- Which comes first when they clash: a batch getting its turn, or queries losing only about 10 seconds? The
+  queries do. Batches that have outwaited a long query get 2 more seconds, and after that they wait for a
+  moment when no query is running, which slow queries that keep overlapping can put off for good.
 
 ## Rules that must always hold
 1. Each bird's chain holds every position that's in use exactly once, in time order, however late or
@@ -13,7 +13,7 @@
 3. A search finds every crossing, even when no recorded position lies inside the area, and reports
    none that didn't happen.
 4. Positions separated by too long a silence are never joined. No crossing or journey spans such a
-   silence, however long `--max-absence` is.
+   silence, however long `--max-absence` is. So a stopover counts twice if the tag falls silent during it.
 5. A damaged page is reported, and never used for an answer. That includes one that's out of date.
 6. Wherever a valid file is cut short, `add` stores no position that the whole file doesn't have, and
    the whole file is accepted afterwards.
@@ -81,14 +81,20 @@
   area, and all of each trip between its stays. They count from the whole crossing's `entered` and `left`.
   The phase `inside` marks only the positions of that crossing's stays, and `away` those of its trips.
 - A batch is held in memory until it's committed, and each bird takes at least one page.
-- Queries run side by side and never write. `add` waits for them, and they wait for it. A waiting `add`
-  holds new queries back for up to 10 seconds, and after that waits for a moment when none is running.
-  Here and in the next two rules, `withdraw` and `restore` are like `add`.
+- Queries run side by side and never write. `add` waits for them, and they wait for it. Here and in the
+  next two rules, `withdraw` and `restore` are like `add`.
 - A query whose output isn't being read, as under `less`, holds up `add`. So a script that runs `add`
   before it has read a long answer waits forever.
 - A store may not be copied while `add` runs, and README.md has a safe way. Such a copy may be damaged,
   or may keep that commit's journal. If it's refreshed before another commit, it looks just like a store
   that was killed, and silently lacks that one batch.
+- Of the batches that are waiting, only one holds new queries back: for up to 10 seconds, and if the
+  queries that were running outlast that, for up to 2 more once they've ended. When it has finished or been
+  killed, another takes its place. Batches aren't served in the order that they came.
+- A batch that's suspended, as by Ctrl-Z, while it's holding queries back, holds them and other batches
+  back until it's resumed or killed.
+- The journal has copies of pages, but gets a new file's permissions, by the umask, and not those of
+  `pages`. A kill leaves it there. To keep a store private, restrict its folder.
 - A batch opens its store once it has read all of its input, and before it waits for its turn. If STORE
   then comes to name another folder, other pages or nothing, the store counts as replaced, even for a
   batch of repeats. A store that's moved and linked back doesn't. A query answers from the store that it

@@ -149,7 +149,8 @@ A silence longer than the store's `--max-silence` still ends a crossing, in the 
 
 A store is one file of checksummed 4 KiB pages, with an undo journal beside it during a commit
 (`pager`). A ledger that starts in the header has each page's latest checksum, so that an out-of-date
-page is noticed (`ledger`). Each command reads the ledger, which takes one page in 640.
+page is noticed (`ledger`). Each command reads the ledger, which takes one page in 640. A command opens
+the store's folder once (`home`), and waits for a lock on it (`turn`).
 
 Each leaf page bundles up to 212 consecutive positions of one bird, and links to its neighbors in
 time (`leaf`, `chain`, `flight_store`). An R-tree indexes the leaves' bounds in space and time
@@ -269,7 +270,8 @@ option, and for printing an answer.
   restoring the same rows stops growing a store after a few rounds, for five patterns of rows.
 - Each kind of batch is all done or not at all after simulated kills, power cuts and disk failures, and
   after real kills that have to land in the middle of a commit. Commands that run at once act as if they
-  took turns, and a writer gets its turn in a crowd of readers.
+  took turns, and each writer gets its turn in a crowd of readers. Many writers that wait for an unread
+  answer hold other readers back for 10 seconds in all.
 - A store is moved, removed or relinked before each file operation of `init`, `add`, `withdraw` and
   `track`. One of the two stores is always untouched, and the other is sound unless it was removed.
 - The commands for backing up and restoring are run as they're printed above, with links, with things in

@@ -162,13 +162,13 @@ fn run(command: Command) {
     io.Folder.save_new,
     io.Folder.remove,
     io.Folder.sync,
-    io.File.lock,
-    io.File.unlock,
     io.File.size,
     io.File.read_exact,
     io.File.write_at,
     io.File.resize,
     io.File.sync,
+    system.Disk.lock,
+    system.Disk.is_locked,
     io.reader_or_stdin,
     batch.read,
   ]

@@ -7,8 +7,10 @@
 import bytes { Anywhere, Bytes }
 import crc
 import io
+import system
 import ./home { Access, Home }
 import ./ledger { Ledger, Link, Sheet }
+import ./turn { Turn, wait_for_turn }
 
 pub const page_size = 4096
 
@@ -52,7 +54,7 @@ pub data Damaged { page: PageId, problem: Text }
 pub type Pager {
   home: Home,
   file: io.File,
-  lock: io.Lock,
+  turn: Turn,
   pub readonly page_count: Size = 0,
   pub readonly ledger: Ledger = Ledger(),
   changed: Map<PageId, List<u8>> = Map(),  // These pages take the place of the file's.
@@ -103,8 +105,7 @@ pub fn open(path: Path, access: Access) -> Pager {
     files.read,
     io.Folder.open_to_edit,
     io.Folder.lock,
-    io.File.lock,
-    io.File.unlock,
+    system.Disk.lock,
     io.Folder.open_to_write,
     io.Folder.sync,
     Pager.roll_back,
@@ -115,7 +116,7 @@ pub fn open(path: Path, access: Access) -> Pager {
   }
 
   home = Home(path, access)
-  lock = take_turn(home, access)
+  turn = wait_for_turn(home, access)
 
   // A killed writer may have saved or removed its journal without making that durable. A power cut
   // mustn't reverse it once this writer has relied on it.
@@ -123,7 +124,7 @@ pub fn open(path: Path, access: Access) -> Pager {
 
   // The pages are opened last, so that a store that's being removed doesn't just lack its journal.
   leftover = read_journal(home.folder)
-  var pager = Pager { file: home.open_pages(access), home, lock }
+  var pager = Pager { file: home.open_pages(access), home, turn }
   if leftover is some(journal) {
     if not journal.fits(read_image(pager.file, header_page)) { fail ForeignJournal {} }
     match access {
@@ -143,22 +144,6 @@ pub fn open(path: Path, access: Access) -> Pager {
   saved.load_sheets(link => pager.load_version<Sheet>(link.page, link.checksum))
   pager.ledger = saved
   pager
-}
-
-// A waiting writer keeps new readers out for this long. It can't be forever, since a reader that's
-// already in may be waiting for one of them, as in a pipeline of queries.
-const right_of_way = 10s
-
-// The folder's lock alone would let overlapping readers keep a writer out for good. So whoever is
-// waiting for it holds the file's lock, which those who come later have to get first.
-fn take_turn(home: Home, access: Access) -> io.Lock {
-  is_shared = access is :reading
-  door = home.open_pages(access)
-  door.lock(shared: is_shared)
-  home.folder.lock(right_of_way, shared: is_shared) catch io.Error { reason: :busy, .. } {
-    door.unlock()
-    home.folder.lock(shared: is_shared)
-  }
 }
 
 pub fn Pager.load<T: Bytes<Anywhere> + Owned>(self, page: PageId) -> T {

@@ -2,6 +2,7 @@ import file_details
 import sim
 import system { FakeDisk }
 import tasks
+import ./turn { right_of_way }
 
 with Fs, Disk, FileInfo, FileControl = FakeDisk.new()
 
@@ -427,6 +428,16 @@ test "eight waiting writers hold a reader back no longer than one does" {
   )
 }
 
+fn time_lost_by_readers(end: MonotonicTime) -> Duration {
+  var lost = 0s
+  while Clock.monotonic() < end {
+    _ = tasks.sleep(500ms)
+    lost += time_to_open(:reading)
+  }
+
+  lost
+}
+
 type Seconds = Int where 1 <= it <= 25
 
 test "whenever writers come, readers lose about 10 seconds in all until one has its turn" (
@@ -438,13 +449,7 @@ test "whenever writers come, readers lose about 10 seconds in all until one has 
   _ = tasks.all(
     () => {
       _unread = open("store", :reading)
-      var lost = 0s
-      for _ in 0..60 {
-        _ = tasks.sleep(500ms)
-        lost += time_to_open(:reading)
-      }
-
-      expect lost <= 10.2s
+      expect time_lost_by_readers(Clock.monotonic() + 40s) <= 10.2s
     },
     () => tasks.map(delays, delay => write_after(delay)),
   )
@@ -477,6 +482,17 @@ test "writers get their turn between readers that overlap, once a long one has l
       _ = tasks.map([1s, 16s], delay => write_after(delay))
       expect Clock.monotonic() - start < 20s
     },
+  )
+}
+
+test "long readers that overlap give a writer only one more try, of 2 seconds" {
+  sim.set_max_delay(0ms)
+  create_old_notes()
+  end = Clock.monotonic() + 45s
+  _ = tasks.all(
+    () => tasks.map([15s, 23s], hold => keep_opening(:reading, hold, end)),
+    () => tasks.map([1s, 2s], delay => write_after(delay)),
+    () => expect 11s < time_lost_by_readers(end) <= 12.2s,
   )
 }
 
