@@ -65,5 +65,6 @@ pub fn Home.confirm(self, pages: io.File) {
 }
 
 fn leads_to(path: Path, opened: io.Stat?) -> Bool {
-  io.stat(path) is some(found) and opened is some(wanted) and found.is_same_file(wanted)
+  named = io.stat(path) catch io.Error { reason: :invalid, .. } { none }  // Its links form a loop.
+  named is some(found) and opened is some(wanted) and found.is_same_file(wanted)
 }

@@ -183,6 +183,23 @@ test "pages that are swapped within their folder count as replaced" {
   expect read_notes() == before
 }
 
+test "a path that has come to name no folder counts as replaced" {
+  create_old_notes()
+  pager = open("store", :writing)
+  io.rename("store", "aside")
+  expect pager.confirm() fails home.Replaced {}
+
+  targets: List<Path> = ["nowhere", "aside/pages", "store"]
+  for target in targets {
+    file_details.make_symlink(target, "store")
+    expect pager.confirm() fails home.Replaced {}
+    io.remove("store")
+  }
+
+  file_details.make_symlink("aside", "store")
+  pager.confirm()
+}
+
 test "the pages may be a link to a file in their folder" {
   create_old_notes()
   io.rename("store/pages", "store/spring")
