@@ -151,6 +151,36 @@ test "mistaken commands are refused" with scenarios {
   })
 }
 
+test "a second area doesn't replace the first" with scenarios {
+  with_store(() => expect_repeat("crossings db --area 0,0,2,2 --area 4,4,6,6", "--area"))
+}
+
+fn expect_repeat(command: Str, option: Str) {
+  result = run_command(command)
+  expect (result.exit_code, result.stdout) == (2, "")
+  expect result.stderr.contains("{option} was given twice")
+}
+
+test "no command takes an option twice, even with the same value" with scenarios {
+  period = "--since=2026-01-01T00:00:00Z --until=2027-01-01T00:00:00Z"
+  (command, options) = each(
+    ("init other", "--max-silence=1h --leaf-size=2"),
+    ("track db stork", period),
+    ("crossings db", "{period} --area=0,0,2,2 --max-absence=1h"),
+    ("journeys db", "{period} --area=0,0,2,2 --max-absence=1h --before=1h --after=1h"),
+  )
+  with_store(() => {
+    for option in options.words() {
+      for again in [option.replace("=", " "), option] {
+        expect_repeat("{command} {again} {options}", option.cut('=').0)
+      }
+    }
+
+    expect not main_host().run_function(() => io.exists("other"))
+    _ = output("{command} {options}")
+  })
+}
+
 test "check reports damage to any page" with scenarios {
   with_store(() => {
     expect output("check db") == "ok: 2 birds, 7 positions, 4 leaves, 9 pages, max silence 21600s\n"
