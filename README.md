@@ -48,7 +48,7 @@ stork,2,2026-04-03T09:00:00Z,43.2,-1.5
 `track`, `crossings` and `journeys` take `--since` and `--until`, and the last two take `--max-absence`.
 The exit code is 1 for a refused batch or an unknown bird, 2 for a wrong command line, 3 for a file error
 or a replaced store, and 4 for a damaged store. It's 101 if a command saved its batch but couldn't print
-that it had.
+that it had. Giving an option twice is a wrong command line, even with the same value.
 
 A batch that isn't empty has to end with a line break, LF or CRLF. Otherwise it may have been cut short,
 so all of it is refused. A cut that falls just after a row's line break can't be told from a shorter

@@ -216,7 +216,7 @@ fn complain(trouble: Trouble, message: Str) -> u8 {
 }
 
 fn main() -> u8 {
-  command = cli.read<Command>("flights") catch e { return cli.report(e) }
+  command = cli.read<Command>("flights", reject_repeats: true) catch e { return cli.report(e) }
   run(command) catch failure {
     return match failure {
       batch.InvalidRow(row) => complain(:refused, "line {row.line}: {row.problem}")
