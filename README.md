@@ -238,11 +238,14 @@ option, and for printing an answer.
   bird's.
 - Two of a bird's stays in a row are in one crossing exactly when `--max-absence` is given, the absence
   is at most that, and no silence longer than `--max-silence` was found between them.
-- Finding such a silence is only tested, so it isn't proved that a combined crossing never spans one.
-  Also only tested are a combined crossing's times and count, the order of the crossings, and that no
-  position outside the area is counted or marked as inside.
+- It's only tested that a silence isn't found where there's none. So are a combined crossing's times and
+  count, the order of the crossings, and that no position outside the area is counted or marked as inside.
 
 **No joining across a silence**
+- No crossing that `crossings` or `journeys` finds spans too long a silence, combined or not. Any stretch
+  of time that overlaps the crossing and is longer than the store's limit has one of that bird's positions
+  within it, in a leaf that the command read. That the directory leads to the start of a trip is checked
+  each time that one is followed.
 - A segment joins two consecutive positions exactly when the silence between them is within the limit,
   and a search uses the store's own limit.
 - `track` begins a new journey exactly when a position isn't within that limit of the one before.

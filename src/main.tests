@@ -787,6 +787,21 @@ test "stays are one crossing if each absence is at most the limit" with scenario
   })
 }
 
+test "stays are combined across a silence of just the limit, but no longer" with scenarios {
+  track = [
+    "1T12:00:00Z,11,11", "1T14:00:00Z,11,13", "1T20:00:00Z,11,13", "1T22:00:00Z,11,11",
+    "2T00:00:00Z,11,13", "2T08:00:00Z,11,13", "2T10:00:00Z,11,11",
+  ]
+  scenarios.run(main, autostart: false, () => {
+    _ = output("init db")
+    _ = output("add db", rows(track.map(row => "stork,2026-04-0{row}")))
+    expect output("crossings db --area 10,10,12,12 --max-absence 24h").lines()[1..] == [
+      "1,stork,2026-04-01T12:00:00Z,2026-04-01T23:00:00Z,2",
+      "2,stork,2026-04-02T09:00:00Z,2026-04-02T10:00:00Z,1",
+    ]
+  })
+}
+
 test "the period cuts the stays before they're combined" with scenarios {
   with_stopover(() => {
     expect output(

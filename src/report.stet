@@ -7,6 +7,7 @@ import ./crossing { crossings_of }
 import ./flight_store { Store }
 import ./position { Position }
 import ./region { Period, Region }
+import ./silence { Suspect }
 import ./walk { Cursor }
 
 pub data UnknownBird { name: Text }
@@ -51,6 +52,8 @@ pub fn withdrawn(store: Store, wanted: Text?) {
 }
 
 pub fn crossings(store: Store, region: Region, max_absence: Duration?) {
+  claim before print_table(_, _) { no_crossing_spans_a_silence(store.settings.max_silence) }
+
   stays = search.find_stays(store, region)
   found = crossings_of(store, stays, max_absence)
   print_table(["crossing", "bird", "entered", "left", "positions_inside"], add_row => {
@@ -74,6 +77,8 @@ pub fn journeys(
   before: Duration?,
   after: Duration?,
 ) {
+  claim before print_table(_, _) { no_crossing_spans_a_silence(store.settings.max_silence) }
+
   stays = search.find_stays(store, region)
   found = crossings_of(store, stays, max_absence)
   print_table(["crossing", "bird", "phase", "time", "lat", "lon"], add_row => {
@@ -88,6 +93,15 @@ pub fn journeys(
       })
     }
   })
+}
+
+// Says whether none of the crossings that were found overlaps too long a silence, combined or not.
+spec fn no_crossing_spans_a_silence(max_silence: Duration) -> Bool {
+  last crossings_of returned found and every crossing in found {
+    every suspect: Suspect {
+      if suspect.is_longer_than(max_silence) and crossing.meets(suspect) { suspect.is_ruled_out() }
+    }
+  }
 }
 
 fn print_table<E>(header: [Text], fill: fn(fn([Text]) fails io.Error) fails E | io.Error) {

@@ -6,6 +6,7 @@ import ./pager { PageId, Pager }
 import ./position { Segment }
 import ./region { Region }
 import ./roster { BirdId }
+import ./silence { Suspect }
 import ./spatial
 
 // One unbroken stay in a region, however many segments and leaves it takes.
@@ -18,6 +19,15 @@ pub data Stay {
   last_segment: Segment,
 }
 
+// Says whether the suspected silence overlaps any of the stay's flight.
+pub spec fn Stay.meets(self, suspect: Suspect) -> Bool {
+  suspect.overlaps(@bird, @first_segment.start.time, @last_segment.end.time)
+}
+
+pub spec fn Stay.is_within_its_segments(self) -> Bool {
+  @first_segment.start.time <= @entered and @left <= @last_segment.end.time
+}
+
 // Returns each bird's stays together, in time order.
 pub fn find_stays(store: Store, region: Region) -> List<Stay> {
   // Every leaf that the spatial tree finds is searched.
@@ -27,11 +37,33 @@ pub fn find_stays(store: Store, region: Region) -> List<Stay> {
     }
   }
 
+  // No stay's flight spans too long a silence.
+  claim if succeeds {
+    every stay in result { stay.is_within_its_segments() }
+  }
+
+  claim if succeeds {
+    every suspect: Suspect {
+      if suspect.is_longer_than(store.settings.max_silence)
+          and result.any(stay => stay.meets(suspect)) {
+        suspect.is_ruled_out()
+      }
+    }
+  }
+
   var candidates = store.spatial.search(store.pages, region)
   candidates.sort_by_int(candidate => candidate.bounds.since.micros())
 
   var collector = Collector {}
-  for candidate in candidates { collector.add_leaf(store, candidate.page, region) }
+  for candidate in candidates {
+    invariant every suspect: Suspect {
+      if suspect.is_longer_than(store.settings.max_silence) and collector.meets(suspect) {
+        suspect.is_ruled_out()
+      }
+    }
+
+    collector.add_leaf(store, candidate.page, region)
+  }
 
   var found = take collector.stays
   found.sort_by_int(stay => stay.bird)
@@ -45,6 +77,11 @@ type Collector { stays: List<Stay> = [], latest_by_bird: Map<BirdId, Size> = Map
   claim every index, stay in @stays {
     @latest_by_bird.get(stay.bird) is some(latest) and index <= latest
   }
+  claim every stay in @stays { stay.is_within_its_segments() }
+
+spec fn Collector.meets(self, suspect: Suspect) -> Bool {
+  any stay in @stays { stay.meets(suspect) }
+}
 
 fn Collector.add_leaf(edit self, store: Store, page: PageId, region: Region) {
   // Each of the leaf's segments is tried, including the flight to the next leaf.
@@ -69,6 +106,14 @@ fn Collector.add_leaf(edit self, store: Store, page: PageId, region: Region) {
       or position.are_joined(segment.start, segment.end, store.settings.max_silence)
   }
 
+  claim if succeeds {
+    every suspect: Suspect {
+      if suspect.is_longer_than(store.settings.max_silence) and @meets(suspect) {
+        (old self).meets(suspect) or suspect.is_ruled_out()
+      }
+    }
+  }
+
   leaf = store.pages.load<Leaf>(page)
   following = store.position_after(leaf)
   for index in 0..leaf.positions.size {
@@ -81,7 +126,26 @@ fn Collector.add_leaf(edit self, store: Store, page: PageId, region: Region) {
       ) called
     }
 
+    invariant every suspect: Suspect {
+      if suspect.is_longer_than(store.settings.max_silence) and @meets(suspect) {
+        (old self).meets(suspect) or suspect.is_ruled_out()
+      }
+    }
+
     @add_segment(leaf.bird, leaf.segment(index, following, store.settings.max_silence), region)
+  }
+}
+
+spec fn Collector.has_only_gained(
+  self,
+  earlier: Collector,
+  bird: BirdId,
+  segment: Segment,
+) -> Bool {
+  every suspect: Suspect {
+    if @meets(suspect) {
+      earlier.meets(suspect) or suspect.overlaps(bird, segment.start.time, segment.end.time)
+    }
   }
 }
 
@@ -94,6 +158,8 @@ fn Collector.add_segment(edit self, bird: BirdId, segment: Segment, region: Regi
   claim before Collector.add(_, whose, flight, stretch) {
     whose == bird and flight == segment and region.stretches(segment).has(stretch)
   }
+
+  claim @has_only_gained(old self, bird, segment)
 
   for stretch in region.stretches(segment) { @add(bird, segment, stretch) }
 }
@@ -138,6 +204,8 @@ fn Collector.add(edit self, bird: BirdId, segment: Segment, stretch: clip.Stretc
   claim every index, stay in earlier {
     @stays.get(index) == stay or (stay.bird == bird and stay.last_segment.end == segment.start)
   }
+
+  claim @has_only_gained(old self, bird, segment)
 
   left = clip.time_at(segment, stretch.last)
   starts_inside = stretch.first.part == 0

@@ -1,13 +1,15 @@
 // Follows a bird's chain in either direction, with one leaf in memory at a time.
 import ./flight_store { Store }
 import ./leaf { Leaf }
+import ./pager { Damaged }
 import ./position { Position }
 import ./region { Period }
 import ./roster { BirdId }
 import ./search { Stay }
+import ./silence { Suspect }
 
 // A place in a chain.
-pub type Cursor { leaf: Leaf, index: Size } where index < leaf.positions.size
+pub type Cursor { pub readonly leaf: Leaf, index: Size } where index < leaf.positions.size
 
 // Starts at the bird's last position at or before `time`, or if it has none, at its first.
 pub fn Cursor.new(store: Store, bird: BirdId, time: Moment) -> Cursor {
@@ -15,14 +17,24 @@ pub fn Cursor.new(store: Store, bird: BirdId, time: Moment) -> Cursor {
   Cursor { index: index_at(leaf, time), leaf }
 }
 
-// Goes where a new cursor would start, but reads no page if its leaf has that very position.
+// Goes to a position that the bird is known to have. It reads no page if that's in its own leaf.
 pub fn Cursor.move_to(edit self, store: Store, bird: BirdId, time: Moment) {
-  index = index_at(@leaf, time)
-  if @leaf.bird == bird and @leaf.positions[index].time == time {
-    @index = index
-  } else {
-    self = Cursor(store, bird, time)
+  claim if succeeds {
+    @is_at(bird, time) and (@leaf == old @leaf or silence.was_read(@leaf))
   }
+
+  @index = index_at(@leaf, time)
+  if @is_at(bird, time) { return }
+
+  (page, leaf) = store.leaf_for(bird, time)
+  self = Cursor { index: index_at(leaf, time), leaf }
+  if not @is_at(bird, time) {
+    fail Damaged { page, problem: "the directory leads to it for the wrong time" }
+  }
+}
+
+pub fn Cursor.is_at(self, bird: BirdId, time: Moment) -> Bool {
+  @leaf.bird == bird and @position().time == time
 }
 
 fn index_at(leaf: Leaf, time: Moment) -> Size {
@@ -57,7 +69,27 @@ fn Cursor.step_back(edit self, store: Store) -> Bool {
 // Steps forward as far as `time`. Returns false if too long a silence or the chain's end comes
 // first.
 pub fn Cursor.fly_to(edit self, store: Store, time: Moment) -> Bool {
+  spec start = old self
+  claim if succeeds and result {
+    every suspect: Suspect {
+      if suspect.is_longer_than(store.settings.max_silence)
+          and suspect.is_within(start.leaf.bird, start.position().time, time) {
+        suspect.is_broken_by(start.leaf) or suspect.is_ruled_out()
+      }
+    }
+  }
+
+  claim if succeeds { @leaf == start.leaf or silence.was_read(@leaf) }
+
   while @position().time < time {
+    invariant @leaf.bird == start.leaf.bird and (@leaf == start.leaf or silence.was_read(@leaf))
+    invariant every suspect: Suspect {
+      if suspect.is_longer_than(store.settings.max_silence)
+          and suspect.overlaps(start.leaf.bird, start.position().time, @position().time) {
+        suspect.is_broken_by(start.leaf) or suspect.is_ruled_out()
+      }
+    }
+
     earlier = @position()
     if not @step_forward(store) { return false }
     if not position.are_joined(earlier, @position(), store.settings.max_silence) { return false }

@@ -65,3 +65,12 @@ test "a link that leads back in a circle is damage, and isn't followed" {
     ..,
   }
 }
+
+test "a trip isn't followed from any position but the one where it begins" {
+  var store = small_store(2m)
+  _ = store.add("tern", [at(1, 0, 0), at(3, 0, 0)])
+  var cursor = Cursor(store, 0, minute(1))
+  cursor.move_to(store, 0, minute(3))
+  expect cursor.position() == at(3, 0, 0)
+  expect cursor.move_to(store, 0, minute(each(0, 2, 4))) fails Damaged { .. }
+}
