@@ -55,15 +55,7 @@ pub fn find_stays(store: Store, region: Region) -> List<Stay> {
   candidates.sort_by_int(candidate => candidate.bounds.since.micros())
 
   var collector = Collector {}
-  for candidate in candidates {
-    invariant every suspect: Suspect {
-      if suspect.is_longer_than(store.settings.max_silence) and collector.meets(suspect) {
-        suspect.is_ruled_out()
-      }
-    }
-
-    collector.add_leaf(store, candidate.page, region)
-  }
+  for candidate in candidates { collector.add_leaf(store, candidate.page, region) }
 
   var found = take collector.stays
   found.sort_by_int(stay => stay.bird)
@@ -106,6 +98,7 @@ fn Collector.add_leaf(edit self, store: Store, page: PageId, region: Region) {
       or position.are_joined(segment.start, segment.end, store.settings.max_silence)
   }
 
+  // So the stays come to overlap no such silence.
   claim if succeeds {
     every suspect: Suspect {
       if suspect.is_longer_than(store.settings.max_silence) and @meets(suspect) {
@@ -126,16 +119,11 @@ fn Collector.add_leaf(edit self, store: Store, page: PageId, region: Region) {
       ) called
     }
 
-    invariant every suspect: Suspect {
-      if suspect.is_longer_than(store.settings.max_silence) and @meets(suspect) {
-        (old self).meets(suspect) or suspect.is_ruled_out()
-      }
-    }
-
     @add_segment(leaf.bird, leaf.segment(index, following, store.settings.max_silence), region)
   }
 }
 
+// Says whether the stays cover no more time than they did earlier, apart from this segment's.
 spec fn Collector.has_only_gained(
   self,
   earlier: Collector,

@@ -69,6 +69,7 @@ fn Cursor.step_back(edit self, store: Store) -> Bool {
 // Steps forward as far as `time`. Returns false if too long a silence or the chain's end comes
 // first.
 pub fn Cursor.fly_to(edit self, store: Store, time: Moment) -> Bool {
+  // If it gets there, there was no long silence on the way.
   spec start = old self
   claim if succeeds and result {
     every suspect: Suspect {
@@ -83,6 +84,8 @@ pub fn Cursor.fly_to(edit self, store: Store, time: Moment) -> Bool {
 
   while @position().time < time {
     invariant @leaf.bird == start.leaf.bird and (@leaf == start.leaf or silence.was_read(@leaf))
+
+    // No step is long enough to pass over a long silence without landing in it.
     invariant every suspect: Suspect {
       if suspect.is_longer_than(store.settings.max_silence)
           and suspect.overlaps(start.leaf.bird, start.position().time, @position().time) {
