@@ -99,6 +99,7 @@
   then comes to name another folder, other pages or nothing, the store counts as replaced, even for a
   batch of repeats. A store that's moved and linked back doesn't. A query answers from the store that it
   opened, or exits with 3 if that was removed before its turn.
+- A copy mustn't be used until it's complete, so README.md's restore copies first and then renames.
 - `pages` may be a link only if it leads straight to a file in the store's folder, by a relative path.
 - `init` never replaces a store, and a store's settings can't be changed.
 - A query that meets a damaged page stops there, so the rows that it has printed may be incomplete.

@@ -215,8 +215,8 @@ option, and for printing an answer.
   reads back, that another version's journal is recognized, and that the lock is held to the end.
 
 **One store for each command**
-- A command opens its store's folder at most once. Apart from reading a batch's input and checking for a
-  replacement, it reaches files only through that open folder, and never by a path.
+- A command opens a store at most once. Apart from opening its folder, reading a batch's input and
+  checking for a replacement, it reaches files only through that open folder, and never by a path.
 - A batch is only acknowledged once it has passed the check that STORE still names its store, and it
   writes no page after that. That this check notices a replacement is only tested.
 
