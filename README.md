@@ -213,8 +213,8 @@ written, and for nothing else overwriting or freeing it while it's in use.
 
 The tests compare whole answers with a slow, plain model on generated batches. They cut input files at
 every byte, damage and replace stores, run commands at the same time, and interrupt batches with real
-kills and with simulated power cuts and disk failures. They also run the commands for backing up and
-restoring as they're printed here.
+kills and with simulated power cuts and disk failures. They also run this page's examples, and its commands
+for backing up and restoring, as they're printed.
 
 Damage is checked for as the program runs. A command checks the checksum of each page that it reads, and
 the order of the positions. Only `check` finds damage in pages that a command doesn't read, compares the
