@@ -215,7 +215,7 @@ fn complain(trouble: Trouble, message: Str) -> u8 {
   io.report(trouble.exit_code, "flights: {system.unquoted_line(message)}")
 }
 
-fn main() -> u8 {
+pub fn main() -> u8 {
   command = cli.read<Command>("flights", reject_repeats: true) catch e { return cli.report(e) }
   run(command) catch failure {
     return match failure {

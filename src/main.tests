@@ -7,58 +7,13 @@ import server/scenarios {
 }
 import ./model { History, Question, Sighting }
 import ./samples { minute }
-
-// The stork flies north-east, and is then silent for a day. The crane rests at 5, 5.
-const spring = """
-  bird,time,lat,lon
-  stork,2026-04-01T00:00:00Z,-4,-4
-  stork,2026-04-01T02:00:00Z,0,0
-  stork,2026-04-01T07:00:00Z,10,10
-  stork,2026-04-01T09:00:00Z,14,10
-  stork,2026-04-02T09:00:00Z,-4,0
-  crane,2026-04-01T08:00:00Z,5,5
-  crane,2026-04-01T09:00:00Z,5,5
-
-  """
-
-const late = "bird,time,lat,lon\nstork,2026-04-01T04:00:00Z,9,0.5\n"
-
-// This has a new bird, and positions before, inside and after a stored chain.
-const mixed = """
-  bird,time,lat,lon
-  tern,2026-04-01T00:00:00Z,70,20
-  stork,2026-03-31T23:00:00Z,-5,-5
-  stork,2026-04-01T08:00:00Z,12,10
-  stork,2026-04-02T10:00:00Z,-5,0
-
-  """
-
-// Runs a test's commands on a machine whose store `db` holds the spring's positions.
-fn with_store(scene: fn()) {
-  scenarios.run(
-    main,
-    autostart: false,
-    files: [("spring.csv", spring), ("late.csv", late), ("mixed.csv", mixed)],
-    () => {
-      expect output("init db --leaf-size 2") == ""
-      expect output("add db spring.csv") == "added 7 positions, skipped 0 repeats\n"
-      scene()
-    },
-  )
-}
-
-fn output(command: Str, input: Str = "") -> Text {
-  result = run_command(command, input: input)
-  expect (result.exit_code, result.stderr) == (0, "")
-  result.stdout
-}
-
-fn failure(exit_code: Int, message: Str) -> CommandResult {
-  CommandResult { exit_code, stderr: "flights: {message}\n" }
+import ./scenes/helpers {
+  crane_rows, cut_short, failure, late, leave_a_journal, output, result_of, rows, saved_pages,
+  spring, whole_state, with_machine, with_spring, with_store,
 }
 
 test "birds are listed by name" with scenarios {
-  with_store(() => {
+  with_spring(() => {
     expect output("birds db").lines() == [
       "bird,first,last",
       "crane,2026-04-01T08:00:00Z,2026-04-01T09:00:00Z",
@@ -68,7 +23,7 @@ test "birds are listed by name" with scenarios {
 }
 
 test "a late position takes its place in the track" with scenarios {
-  with_store(() => {
+  with_spring(() => {
     expect output("add db late.csv") == "added 1 position, skipped 0 repeats\n"
     expect output("track db stork --since 2026-04-01T01:00:00Z").lines() == [
       "bird,journey,time,lat,lon",
@@ -89,7 +44,7 @@ test "unusual rows are read, and a printed track reads back as the same position
     180,,-90,0000-01-01T00:00:00Z,"a,b"
 
     """
-  with_store(() => {
+  with_spring(() => {
     expect output("add db", input) == "added 3 positions, skipped 0 repeats\n"
     track = output("track db a,b")
     expect track.lines()[1..] == [
@@ -110,7 +65,7 @@ table BadRow | text: Str                          | message: Str {
 }
 
 test "one bad row refuses the whole batch" with scenarios {
-  with_store(() => {
+  with_spring(() => {
     before = output("track db stork")
     for row in BadRow.all {
       expect run_command("add db", input: "{late}{row.text}\n") == failure(1, row.message)
@@ -125,21 +80,21 @@ test "one bad row refuses the whole batch" with scenarios {
 }
 
 test "rows without a header are refused, but an empty batch isn't" with scenarios {
-  with_store(() => {
+  with_spring(() => {
     for count in 1..=2 {
       expect run_command("add db", input: "tern,2026-04-01T00:00:00Z,1,2\n".repeat(count))
         == failure(1, "line 1: the header has no column named bird")
     }
 
     expect run_command("add db", input: "tern,2026-04-01T00:00:00Z,1,1\n").exit_code == 1
-    for empty in ["", "bird,time,lat,lon\n"] {
+    for empty in ["", rows([])] {
       expect output("add db", empty) == "added 0 positions, skipped 0 repeats\n"
     }
   })
 }
 
 test "mistaken commands are refused" with scenarios {
-  with_store(() => {
+  with_spring(() => {
     expect run_command("track db dodo") == failure(1, "there's no bird named dodo")
     expect run_command("add nowhere late.csv")
       == failure(3, "nowhere/pages: no such file or folder")
@@ -152,7 +107,7 @@ test "mistaken commands are refused" with scenarios {
 }
 
 test "a second area doesn't replace the first" with scenarios {
-  with_store(() => expect_repeat("crossings db --area 0,0,2,2 --area 4,4,6,6", "--area"))
+  with_spring(() => expect_repeat("crossings db --area 0,0,2,2 --area 4,4,6,6", "--area"))
 }
 
 fn expect_repeat(command: Str, option: Str) {
@@ -169,7 +124,7 @@ test "no command takes an option twice, even with the same value" with scenarios
     ("crossings db", "{period} --area=0,0,2,2 --max-absence=1h"),
     ("journeys db", "{period} --area=0,0,2,2 --max-absence=1h --before=1h --after=1h"),
   )
-  with_store(() => {
+  with_spring(() => {
     for option in options.words() {
       for again in [option.replace("=", " "), option] {
         expect_repeat("{command} {again} {options}", option.cut('=').0)
@@ -182,7 +137,7 @@ test "no command takes an option twice, even with the same value" with scenarios
 }
 
 test "check reports damage to any page" with scenarios {
-  with_store(() => {
+  with_spring(() => {
     expect output("check db") == "ok: 2 birds, 7 positions, 4 leaves, 9 pages, max silence 21600s\n"
     intact = saved_pages()
     for page in 0..9 {
@@ -194,39 +149,23 @@ test "check reports damage to any page" with scenarios {
   })
 }
 
-const whole_state: List<Text> = [
-  "check db",
-  "birds db",
-  "track db stork",
-  "crossings db --area -180,-90,180,90",
-  "withdrawn db",
-]
-
-fn saved_pages() -> List<u8> {
-  read_file_bytes("db/pages") else panic("the store has been made")
-}
-
 fn with_page_from(older: [u8], page: Int, newer: [u8]) -> List<u8> {
   (start, end) = (page * pager.page_size, (page + 1) * pager.page_size)
   newer[..start] + older[start..end] + newer[end..]
 }
 
 test "an out-of-date leaf is reported by each command that reads it" with scenarios {
-  first_batch = """
-    bird,time,lat,lon
-    tern,2026-04-01T00:00:00Z,0,0
-    tern,2026-04-01T02:00:00Z,4,4
-    tern,2026-04-01T04:00:00Z,8,8
-
-    """
-  detour = "bird,time,lat,lon\ntern,2026-04-01T01:00:00Z,3,1\n"
+  first_batch = rows([
+    "tern,2026-04-01T00:00:00Z,0,0",
+    "tern,2026-04-01T02:00:00Z,4,4",
+    "tern,2026-04-01T04:00:00Z,8,8",
+  ])
+  detour = rows(["tern,2026-04-01T01:00:00Z,3,1"])
 
   // The larger leaf isn't split, and keeps its bounds, so no other page disagrees with its old
   // self.
   leaf_size = each(2, 4)
-  scenarios.run(main, autostart: false, () => {
-    _ = output("init db --leaf-size {leaf_size}")
-    _ = output("add db", first_batch)
+  with_store("--leaf-size {leaf_size}", first_batch, () => {
     older = saved_pages()
     _ = output("add db", detour)
     write_file("db/pages", with_page_from(older, 3, saved_pages()))
@@ -247,7 +186,7 @@ test "an out-of-date leaf is reported by each command that reads it" with scenar
 }
 
 test "whichever page is out of date, a query is right or stops, and check stops" with scenarios {
-  with_store(() => {
+  with_spring(() => {
     older = saved_pages()
     _ = output("add db mixed.csv")
     (newer, answers) = (saved_pages(), whole_state.map(query => output(query)))
@@ -267,7 +206,7 @@ test "whichever page is out of date, a query is right or stops, and check stops"
 }
 
 test "whatever fails, a batch that splits leaves is all there or not at all" with scenarios {
-  with_store(() => check_all_or_nothing("add db mixed.csv", reads: whole_state))
+  with_spring(() => check_all_or_nothing("add db mixed.csv", reads: whole_state))
 }
 
 table Concurrent | arguments: Str {
@@ -281,11 +220,11 @@ test "two commands at once act as if one ran after the other" (
   first: Concurrent,
   second: Concurrent,
 ) with scenarios {
-  with_store(() => check_concurrent(first.arguments, second.arguments, reads: whole_state))
+  with_spring(() => check_concurrent(first.arguments, second.arguments, reads: whole_state))
 }
 
 test "crossings are listed, with or without a position inside" with scenarios {
-  with_store(() => {
+  with_spring(() => {
     expect output("crossings db --area 4,4,6,6").lines() == [
       "crossing,bird,entered,left,positions_inside",
       "1,stork,2026-04-01T04:00:00Z,2026-04-01T05:00:00Z,0",
@@ -297,7 +236,7 @@ test "crossings are listed, with or without a position inside" with scenarios {
 }
 
 test "an area that isn't a box on the globe is refused" with scenarios {
-  with_store(
+  with_spring(
     () => for area in ["4,6,6,4", "4,4,6", "4,4,6,6,6", "4,4,181,6", "4,4,6,x"] {
       expect run_command("crossings db --area {area}").exit_code == 2
     }
@@ -305,7 +244,7 @@ test "an area that isn't a box on the globe is refused" with scenarios {
 }
 
 test "each crossing comes with the journey before and after it" with scenarios {
-  with_store(() => {
+  with_spring(() => {
     rows = output("journeys db --area 4,4,6,6")
     expect rows.lines() == [
       "crossing,bird,phase,time,lat,lon",
@@ -321,6 +260,8 @@ test "each crossing comes with the journey before and after it" with scenarios {
     expect run_command("journeys db --area 4,4,6,6 --after -1h").exit_code == 2
   })
 }
+
+const model_settings = "--leaf-size 2 --max-silence {model.silent_minutes}m"
 
 type HalfMinutes = Int where 0 <= it <= 12
 
@@ -349,8 +290,8 @@ fn Query.period_options(self) -> Text {
 }
 
 fn Query.search_options(self) -> Text {
-  Question { west, east, rows, .. } = @asked()
-  var options = "--area {west * 60},{rows[0]},{east * 60},{rows[1]}{@period_options()}"
+  Question { west, east, rows: [south, north], .. } = @asked()
+  var options = "--area {west * 60},{south},{east * 60},{north}{@period_options()}"
   if @max_absence is not none { options.add(" --max-absence {reach(@max_absence)}") }
   options
 }
@@ -369,6 +310,10 @@ fn reach(limit: HalfMinutes?) -> Duration {
 fn stamp(moment: Moment) -> Text { time.Timestamp.of(moment).text() }
 
 fn cells(seen: Sighting) -> Text { "{stamp(seen.time())},{seen.row},{seen.column * 60}" }
+
+fn csv_of(sightings: [Sighting]) -> Text {
+  rows(sightings.map(seen => "{seen.bird.name},{cells(seen)}"))
+}
 
 fn expect_model_track(sent: [Sighting], query: Query, name: Str) {
   [since, until] = query.asked().minutes
@@ -401,12 +346,8 @@ test "tracks, crossings and journeys match the model, with any of their options"
   queries: [Query; 6],
 ) with scenarios {
   sent = model.without_conflicts(sightings)
-  scenarios.run(main, autostart: false, () => {
-    _ = output("init db --leaf-size 2 --max-silence {model.silent_minutes}m")
-    for rows in sent.chunks(10) {
-      lines = rows.map(seen => "{seen.bird.name},{cells(seen)}\n")
-      _ = output("add db", "bird,time,lat,lon\n{lines.join("")}")
-    }
+  with_store(model_settings, () => {
+    for batch in sent.chunks(10) { _ = output("add db", csv_of(batch)) }
 
     for query in queries {
       expect_model_search(sent, query)
@@ -416,7 +357,7 @@ test "tracks, crossings and journeys match the model, with any of their options"
 }
 
 test "a reach or a period far beyond the data changes no journey" with scenarios {
-  with_store(() => {
+  with_spring(() => {
     search = "journeys db --area 4,4,6,6"
     expect output("{search} --before 2000000h --after 2000000h") == output(search)
     expect output("{search} --since 0000-01-01T00:00:00Z --until 9999-12-31T23:59:59Z")
@@ -425,14 +366,10 @@ test "a reach or a period far beyond the data changes no journey" with scenarios
 }
 
 test "pages that are restored beside a later journal work once it's removed" with scenarios {
-  with_store(() => {
+  with_spring(() => {
     (backup, answer) = (saved_pages(), output("track db stork"))
     _ = output("add db late.csv")
-
-    // The folder and the journal are synced, and then the disk fails.
-    set_disk_fault(:error_after(3))
-    expect run_command("add db mixed.csv").exit_code == 3
-    set_disk_fault(:ok)
+    leave_a_journal("db")
 
     write_file("db/pages", backup)
     for command in ["track db stork", "add db late.csv"] {
@@ -455,7 +392,7 @@ table Layout     | header: Str                   | row: Str {
 
 test "spaces around a cell's text are dropped, and other columns may share a name" with scenarios {
   layout = each(Layout.all)
-  with_store(() => {
+  with_spring(() => {
     _ = output("add db", "{layout.header}\n{layout.row}\n")
     expect output("track db tern").lines()[1..] == ["tern,1,2026-04-01T00:00:00Z,1,2"]
   })
@@ -468,8 +405,7 @@ test "a batch with CRLF endings and spaces is read to its last digit" with scena
     stork,2026-04-01T07:00:00Z,37.02,-6.53\r
 
     """
-  scenarios.run(main, autostart: false, () => {
-    _ = output("init db")
+  with_store(() => {
     expect output("add db", input) == "added 2 positions, skipped 0 repeats\n"
     expect output("track db stork").lines()[1..]
       == ["stork,1,2026-04-01T06:00:00Z,37.01,-6.91", "stork,1,2026-04-01T07:00:00Z,37.02,-6.53"]
@@ -477,7 +413,7 @@ test "a batch with CRLF endings and spaces is read to its last digit" with scena
 }
 
 test "a space outside a cell's quotes refuses the batch" with scenarios {
-  with_store(() => {
+  with_spring(() => {
     pages = saved_pages()
     input = "time,lat,lon,bird\n2026-04-01T06:00:00Z,37.01,-6.91, \"stork\"\n"
     expect run_command("add db", input: input)
@@ -486,18 +422,13 @@ test "a space outside a cell's quotes refuses the batch" with scenarios {
   })
 }
 
-fn cut_short(line: Int) -> CommandResult {
-  failure(1, "line {line}: the last line has no line break, so the file may have been cut short")
-}
-
 test "a download that breaks off is refused, and the whole file is then added" with scenarios {
   cut = """
     bird,time,lat,lon
     stork,2026-04-01T06:00:00Z,37.01,-6.91
     stork,2026-04-01T07:00:00Z,37.02,-6
     """
-  scenarios.run(main, autostart: false, () => {
-    _ = output("init db")
+  with_store(() => {
     expect run_command("add db", input: cut) == cut_short(3)
     expect output("add db", "{cut}.53\n") == "added 2 positions, skipped 0 repeats\n"
     expect output("crossings db --area -6.5,36.9,-6.2,37.1")
@@ -508,7 +439,7 @@ test "a download that breaks off is refused, and the whole file is then added" w
 test "wherever a file is cut, sending it again gives the store that it would have alone"
     with scenarios {
   whole = "bird,time,lat,lon\r\ntern,2026-04-01T06:00:00Z,1,-6.91\r\ntern,2026-04-01T07:00:00Z,2,-6.53\r\n"
-  with_store(() => {
+  with_spring(() => {
     pages = saved_pages()
     _ = output("add db", whole)
     expected = output("track db tern")
@@ -533,7 +464,7 @@ test "wherever a file is cut, sending it again gives the store that it would hav
 }
 
 test "an unfinished last line is reported whatever else is wrong with it" with scenarios {
-  with_store(() => {
+  with_spring(() => {
     for row in BadRow.all {
       expect run_command("add db", input: late + row.text) == cut_short(3)
     }
@@ -549,7 +480,7 @@ test "an unfinished last line is reported whatever else is wrong with it" with s
 }
 
 test "a malformed row is reported before an unfinished last line" with scenarios {
-  with_store(() => {
+  with_spring(() => {
     expect run_command("add db", input: "{late}{BadRow.past_pole.text}\ntern,2026")
       == failure(1, BadRow.past_pole.message)
     expect run_command("add db", input: "{late} \"tern\ntern,2026")
@@ -559,14 +490,8 @@ test "a malformed row is reported before an unfinished last line" with scenarios
   })
 }
 
-fn rows(lines: [Text]) -> Text {
-  "bird,time,lat,lon\n" + lines.map(line => "{line}\n").join("")
-}
-
-const crane_rows: List<Text> = ["crane,2026-04-01T08:00:00Z,5,5", "crane,2026-04-01T09:00:00Z,5,5"]
-
 test "a bird whose track is withdrawn is unknown until it has a position again" with scenarios {
-  with_store(() => {
+  with_spring(() => {
     expect output("withdrawn db") == rows([])
     expect output("withdraw db", output("track db crane"))
       == "withdrew 2 positions, skipped 0 repeats\n"
@@ -588,7 +513,7 @@ test "one time may have many withdrawn positions, which conflict with nothing" w
   fixes = ["-10,0", "-2,-180", "-2,9", "-2,10", "-2,180", "3,0"].map(
     place => "tern,2026-04-01T00:00:00Z,{place}"
   )
-  with_store(() => {
+  with_spring(() => {
     for index in [3, 0, 5, 1, 4, 2] {
       expect output("add db", rows([fixes[index]])) == "added 1 position, skipped 0 repeats\n"
       expect output("withdraw db", rows([fixes[index]]))
@@ -611,7 +536,7 @@ table Unknown     | text: Str                        | message: Str {
 }
 
 test "a row that names no position refuses the whole batch" with scenarios {
-  with_store(() => {
+  with_spring(() => {
     _ = output("withdraw db", rows(crane_rows[..1]))
     pages = saved_pages()
     command = each("withdraw db", "restore db")
@@ -625,7 +550,7 @@ test "a row that names no position refuses the whole batch" with scenarios {
 }
 
 test "whatever fails, a withdrawal or a restore is all done or not at all" with scenarios {
-  with_store(() => {
+  with_spring(() => {
     write_file("bad.csv", rows(crane_rows) + "stork,2026-04-01T07:00:00Z,10,10\n")
     action = each(Action.withdraw, Action.restore)
     if action is :restore { _ = output("withdraw db bad.csv") }
@@ -639,7 +564,7 @@ test "a withdrawal or a restore takes turns with another command" with scenarios
     ("withdraw db late.csv", "add db late.csv"),
     ("restore db spring.csv", "withdrawn db"),
   )
-  with_store(() => {
+  with_spring(() => {
     _ = output("withdraw db", rows(crane_rows))
     check_concurrent(first, second, reads: whole_state)
   })
@@ -660,9 +585,7 @@ test "wild fixes are withdrawn, kept out, corrected and restored" with scenarios
     tern,
   ])
   bad = rows([tern, wild_stork, wild_crane, "stork,2026-04-01T09:00:00+02:00,0.0,0.00"])
-  scenarios.run(main, autostart: false, () => {
-    _ = output("init db")
-    expect output("add db", sent) == "added 7 positions, skipped 0 repeats\n"
+  with_store(batch: sent, () => {
     write_file("bad.csv", bad)
     expect output("withdraw db bad.csv") == "withdrew 3 positions, skipped 1 repeat\n"
     expect output("crossings db --area -6.5,36.9,-6.2,37.1").lines()[1..]
@@ -693,10 +616,6 @@ fn Step.batch(self, known: [Sighting]) -> List<Sighting> {
   picked
 }
 
-fn csv_of(sightings: [Sighting]) -> Text {
-  rows(sightings.map(seen => "{seen.bird.name},{cells(seen)}"))
-}
-
 fn expect_model_batch(edit history: History, action: Action, sightings: [Sighting]) {
   pages = saved_pages()
   result = run_command("{action.name} db", input: csv_of(sightings))
@@ -714,11 +633,7 @@ test "after any batches, a store answers as a new one would that has just the po
   steps: [Step; 10],
   query: Query,
 ) with scenarios {
-  scenarios.run(main, autostart: false, () => {
-    for store in ["db", "new"] {
-      _ = output("init {store} --leaf-size 2 --max-silence {model.silent_minutes}m")
-    }
-
+  with_store(model_settings, () => {
     var history = History {}
     expect_model_batch(edit history, :add, model.without_conflicts(sightings))
     for step in steps {
@@ -728,6 +643,7 @@ test "after any batches, a store answers as a new one would that has just the po
     expect output("withdrawn db") == csv_of(history.withdrawn())
     expect_model_search(history.in_use(), query)
 
+    _ = output("init new {model_settings}")
     _ = output("add new", csv_of(history.in_use()))
     expect output("check db").split(',').list()[..2] == output("check new").split(',').list()[..2]
     for command in [
@@ -742,34 +658,24 @@ test "after any batches, a store answers as a new one would that has just the po
 }
 
 // The stork has four stays in the marsh at -7,36,-6,37, with absences of 2, 2 and 10 hours.
-const stopover = """
-  bird,time,lat,lon
-  stork,2026-04-01T00:00:00Z,36.5,-7.5
-  stork,2026-04-01T02:00:00Z,36.5,-6.5
-  stork,2026-04-01T04:00:00Z,36.5,-5.5
-  stork,2026-04-01T06:00:00Z,36.5,-6.5
-  stork,2026-04-01T08:00:00Z,36.5,-5.5
-  stork,2026-04-01T12:00:00Z,36.5,-7.5
-  stork,2026-04-01T16:00:00Z,36.5,-8
-  stork,2026-04-01T20:00:00Z,36.5,-7.5
-  stork,2026-04-01T22:00:00Z,36.5,-6.5
-  stork,2026-04-02T00:00:00Z,36.5,-5.5
-  stork,2026-04-02T02:00:00Z,36.5,-4.5
-  crane,2026-04-01T03:00:00Z,35.5,-6.5
-  crane,2026-04-01T05:00:00Z,37.5,-6.5
-
-  """
-
-fn with_stopover(scene: fn()) {
-  scenarios.run(main, autostart: false, () => {
-    expect output("init db") == ""
-    expect output("add db", stopover) == "added 13 positions, skipped 0 repeats\n"
-    scene()
-  })
-}
+const stopover = rows([
+  "stork,2026-04-01T00:00:00Z,36.5,-7.5",
+  "stork,2026-04-01T02:00:00Z,36.5,-6.5",
+  "stork,2026-04-01T04:00:00Z,36.5,-5.5",
+  "stork,2026-04-01T06:00:00Z,36.5,-6.5",
+  "stork,2026-04-01T08:00:00Z,36.5,-5.5",
+  "stork,2026-04-01T12:00:00Z,36.5,-7.5",
+  "stork,2026-04-01T16:00:00Z,36.5,-8",
+  "stork,2026-04-01T20:00:00Z,36.5,-7.5",
+  "stork,2026-04-01T22:00:00Z,36.5,-6.5",
+  "stork,2026-04-02T00:00:00Z,36.5,-5.5",
+  "stork,2026-04-02T02:00:00Z,36.5,-4.5",
+  "crane,2026-04-01T03:00:00Z,35.5,-6.5",
+  "crane,2026-04-01T05:00:00Z,37.5,-6.5",
+])
 
 test "stays are one crossing if each absence is at most the limit" with scenarios {
-  with_stopover(() => {
+  with_store(batch: stopover, () => {
     expect output("crossings db --area -7,36,-6,37 --max-absence 2h").lines() == [
       "crossing,bird,entered,left,positions_inside",
       "1,stork,2026-04-01T01:00:00Z,2026-04-01T11:00:00Z,2",
@@ -792,9 +698,7 @@ test "stays are combined across a silence of just the limit, but no longer" with
     "1T12:00:00Z,11,11", "1T14:00:00Z,11,13", "1T20:00:00Z,11,13", "1T22:00:00Z,11,11",
     "2T00:00:00Z,11,13", "2T08:00:00Z,11,13", "2T10:00:00Z,11,11",
   ]
-  scenarios.run(main, autostart: false, () => {
-    _ = output("init db")
-    _ = output("add db", rows(track.map(row => "stork,2026-04-0{row}")))
+  with_store(batch: rows(track.map(row => "stork,2026-04-0{row}")), () => {
     expect output("crossings db --area 10,10,12,12 --max-absence 24h").lines()[1..] == [
       "1,stork,2026-04-01T12:00:00Z,2026-04-01T23:00:00Z,2",
       "2,stork,2026-04-02T09:00:00Z,2026-04-02T10:00:00Z,1",
@@ -803,7 +707,7 @@ test "stays are combined across a silence of just the limit, but no longer" with
 }
 
 test "the period cuts the stays before they're combined" with scenarios {
-  with_stopover(() => {
+  with_store(batch: stopover, () => {
     expect output(
       "crossings db --area -7,36,-6,37 --max-absence 12h --since 2026-04-01T04:00:00Z --until 2026-04-01T22:30:00Z"
     ).lines()
@@ -817,7 +721,7 @@ test "the period cuts the stays before they're combined" with scenarios {
 
 test "a negative or malformed absence is a wrong command line" with scenarios {
   (command, absence) = (each("crossings", "journeys"), each("-1h", "2", "soon"))
-  with_stopover(() => {
+  with_store(batch: stopover, () => {
     result = run_command("{command} db --area -7,36,-6,37 --max-absence {absence}")
     expect (result.exit_code, result.stdout) == (2, "")
     expect result.stderr.contains("max-absence")
@@ -825,7 +729,7 @@ test "a negative or malformed absence is a wrong command line" with scenarios {
 }
 
 test "a combined crossing has one journey, with all of its trips" with scenarios {
-  with_stopover(() => {
+  with_store(batch: stopover, () => {
     expect output("journeys db --area -7,36,-6,37 --max-absence 2h --before 0s --after 5h").lines()
       == [
         "crossing,bird,phase,time,lat,lon",
@@ -861,13 +765,8 @@ test "a combined crossing has one journey, with all of its trips" with scenarios
 
 const replaced = failure(3, "the store was moved or replaced while this command ran")
 
-fn result_of(process: HostProcess) -> CommandResult {
-  exit_code = process.wait_for_exit(1m) else panic("nothing holds the command up")
-  CommandResult { exit_code, stdout: process.stdout(), stderr: process.stderr() }
-}
-
 test "a batch isn't acknowledged if a backup was restored while it waited" with scenarios {
-  with_store(() => {
+  with_spring(() => {
     backup = saved_pages()
     lock = main_host().run_function(() => io.lock("db/"))
     waiting = start_command("add db late.csv")
@@ -885,7 +784,7 @@ test "a batch isn't acknowledged if a backup was restored while it waited" with 
 }
 
 test "a batch that's suspended after a long wait holds nobody up" with scenarios {
-  with_store(() => {
+  with_spring(() => {
     lock = main_host().run_function(() => io.lock("db/", shared: true))
     suspended = start_command("add db late.csv")
     scenarios.wait(1s)
@@ -945,18 +844,11 @@ fn files_of(store: Path) -> List<(Text, List<u8>)> {
     .run_function(() => io.list_names(store).map(name => (name, io.read("{store}/{name}"))))
 }
 
-fn leave_a_journal(store: Str) {
-  set_disk_fault(:error_after(3))
-  _ = run_command("add {store} mixed.csv")
-  set_disk_fault(:ok)
-  expect read_file_bytes("{store}/journal") is not none
-}
-
 // Both stores have a journal, so that it shows if a command reads or removes the wrong one.
 test "whenever its store is replaced, a command keeps to one of the two" with scenarios {
   command = each("add db late.csv", "add db spring.csv", "withdraw db spring.csv", "track db stork")
   (replacement, operation) = (each(Replacement.all), each(1..=most_file_operations))
-  with_store(() => {
+  with_spring(() => {
     (pages, before) = (saved_pages(), run_command("track db stork"))
     undisturbed = run_command(command)
     after = run_command("track db stork")
@@ -987,7 +879,8 @@ test "whenever its store is replaced, a command keeps to one of the two" with sc
 
 test "whenever its folder is replaced, init puts no pages beside another's journal" with scenarios {
   (replacement, operation) = (each(Replacement.all), each(1..=most_file_operations))
-  scenarios.run(main, autostart: false, files: [("new/journal", "another's")], () => {
+  with_machine(() => {
+    write_file("new/journal", "another's")
     main_host().run_function(() => io.make_folders("db"))
     new_files = files_of("new")
     _ = replacement.during("init db", operation) else return
