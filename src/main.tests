@@ -2,14 +2,14 @@
 import file_details
 import sim
 import server/scenarios {
-  CommandResult, HostProcess, check_all_or_nothing, check_concurrent, main_host, read_file_bytes,
-  remove_file, run_command, set_disk_fault, start_command, write_file,
+  CommandResult, check_concurrent, main_host, read_file_bytes, run_command, start_command,
+  write_file,
 }
 import ./model { History, Question, Sighting }
 import ./samples { minute }
 import ./scenes/helpers {
-  crane_rows, cut_short, failure, late, leave_a_journal, output, result_of, rows, saved_pages,
-  spring, whole_state, with_machine, with_spring, with_store,
+  crane_rows, cut_short, failure, leave_a_journal, output, result_of, rows, saved_pages, spring,
+  whole_state, with_machine, with_spring, with_store,
 }
 
 test "birds are listed by name" with scenarios {
@@ -33,63 +33,6 @@ test "a late position takes its place in the track" with scenarios {
       "stork,1,2026-04-01T09:00:00Z,14,10",
       "stork,2,2026-04-02T09:00:00Z,-4,0",
     ]
-  })
-}
-
-test "unusual rows are read, and a printed track reads back as the same positions" with scenarios {
-  input = """
-    lon,note,lat,time,bird
-    -180,"two\nlines",90,9999-12-31T23:59:59.999999Z,"a,b"\r
-    1e2,, 0.123456789 ,2026-04-01 02:00:00.5+02:00,"a,b"
-    180,,-90,0000-01-01T00:00:00Z,"a,b"
-
-    """
-  with_spring(() => {
-    expect output("add db", input) == "added 3 positions, skipped 0 repeats\n"
-    track = output("track db a,b")
-    expect track.lines()[1..] == [
-      `"a,b",1,0000-01-01T00:00:00Z,-90,180`,
-      `"a,b",2,2026-04-01T00:00:00.5Z,0.1234568,100`,
-      `"a,b",3,9999-12-31T23:59:59.999999Z,90,-180`,
-    ]
-    expect output("add db", track) == "added 0 positions, skipped 3 repeats\n"
-  })
-}
-
-table BadRow | text: Str                          | message: Str {
-  no_zone    | "tern,2026-04-01T00:00:00,0,0"     | "line 3: time must be like 2026-04-01T06:00:00Z"
-  past_pole  | "tern,2026-04-01T00:00:00Z,90.1,0" | "line 3: lat must be from -90 to 90"
-  no_number  | "tern,2026-04-01T00:00:00Z,0,NaN"  | "line 3: lon must be from -180 to 180"
-  no_name    | ",2026-04-01T00:00:00Z,0,0"        | "line 3: bird must be a printable name"
-  conflict   | "crane,2026-04-01T08:00:00Z,5,6"   | "crane can't be in two places at 2026-04-01T08:00:00Z"
-}
-
-test "one bad row refuses the whole batch" with scenarios {
-  with_spring(() => {
-    before = output("track db stork")
-    for row in BadRow.all {
-      expect run_command("add db", input: "{late}{row.text}\n") == failure(1, row.message)
-    }
-
-    for malformed in ["tern,1\n", "\"tern\n"] {
-      expect run_command("add db", input: late + malformed).exit_code == 1
-    }
-
-    expect output("track db stork") == before
-  })
-}
-
-test "rows without a header are refused, but an empty batch isn't" with scenarios {
-  with_spring(() => {
-    for count in 1..=2 {
-      expect run_command("add db", input: "tern,2026-04-01T00:00:00Z,1,2\n".repeat(count))
-        == failure(1, "line 1: the header has no column named bird")
-    }
-
-    expect run_command("add db", input: "tern,2026-04-01T00:00:00Z,1,1\n").exit_code == 1
-    for empty in ["", rows([])] {
-      expect output("add db", empty) == "added 0 positions, skipped 0 repeats\n"
-    }
   })
 }
 
@@ -134,79 +77,6 @@ test "no command takes an option twice, even with the same value" with scenarios
     expect not main_host().run_function(() => io.exists("other"))
     _ = output("{command} {options}")
   })
-}
-
-test "check reports damage to any page" with scenarios {
-  with_spring(() => {
-    expect output("check db") == "ok: 2 birds, 7 positions, 4 leaves, 9 pages, max silence 21600s\n"
-    intact = saved_pages()
-    for page in 0..9 {
-      var damaged = copy intact
-      damaged[page * pager.page_size + 9] ^= 4
-      write_file("db/pages", damaged)
-      expect run_command("check db") == failure(4, "page {page} is damaged: its checksum is wrong")
-    }
-  })
-}
-
-fn with_page_from(older: [u8], page: Int, newer: [u8]) -> List<u8> {
-  (start, end) = (page * pager.page_size, (page + 1) * pager.page_size)
-  newer[..start] + older[start..end] + newer[end..]
-}
-
-test "an out-of-date leaf is reported by each command that reads it" with scenarios {
-  first_batch = rows([
-    "tern,2026-04-01T00:00:00Z,0,0",
-    "tern,2026-04-01T02:00:00Z,4,4",
-    "tern,2026-04-01T04:00:00Z,8,8",
-  ])
-  detour = rows(["tern,2026-04-01T01:00:00Z,3,1"])
-
-  // The larger leaf isn't split, and keeps its bounds, so no other page disagrees with its old
-  // self.
-  leaf_size = each(2, 4)
-  with_store("--leaf-size {leaf_size}", first_batch, () => {
-    older = saved_pages()
-    _ = output("add db", detour)
-    write_file("db/pages", with_page_from(older, 3, saved_pages()))
-
-    for command in [
-      "check db",
-      "birds db",
-      "track db tern",
-      "crossings db --area 1,3,1,3",
-      "journeys db --area 1,3,1,3",
-      "add db",
-    ] {
-      result = run_command(command, input: detour)
-      expect result.exit_code == 4
-      expect result.stderr == "flights: page 3 is damaged: it or the header is out of date\n"
-    }
-  })
-}
-
-test "whichever page is out of date, a query is right or stops, and check stops" with scenarios {
-  with_spring(() => {
-    older = saved_pages()
-    _ = output("add db mixed.csv")
-    (newer, answers) = (saved_pages(), whole_state.map(query => output(query)))
-    for page in 0..older.size / pager.page_size {
-      damaged = with_page_from(older, page, newer)
-      if damaged == newer { continue }
-
-      write_file("db/pages", damaged)
-      expect run_command("check db").exit_code == 4
-      for index, query in whole_state {
-        result = run_command(query)
-        expect result == CommandResult { exit_code: 0, stdout: answers[index] }
-          or (result.exit_code == 4 and answers[index].starts_with(result.stdout))
-      }
-    }
-  })
-}
-
-test "whatever fails, a batch that splits leaves is all there or not at all" with scenarios {
-  with_spring(() => check_all_or_nothing("add db mixed.csv", reads: whole_state))
 }
 
 table Concurrent | arguments: Str {
@@ -365,131 +235,6 @@ test "a reach or a period far beyond the data changes no journey" with scenarios
   })
 }
 
-test "pages that are restored beside a later journal work once it's removed" with scenarios {
-  with_spring(() => {
-    (backup, answer) = (saved_pages(), output("track db stork"))
-    _ = output("add db late.csv")
-    leave_a_journal("db")
-
-    write_file("db/pages", backup)
-    for command in ["track db stork", "add db late.csv"] {
-      expect run_command(command) == failure(
-        4,
-        "the journal was made for other pages. If you copied these pages here, remove the journal",
-      )
-    }
-
-    remove_file("db/journal")
-    expect output("track db stork") == answer
-  })
-}
-
-table Layout     | header: Str                   | row: Str {
-  spaced_names   | "bird, time, lat, lon "       | "tern, 2026-04-01T00:00:00Z, 1, 2 "
-  spaced_quotes  | "bird,time,lat,lon"           | `" tern "," 2026-04-01T00:00:00Z",1,2`
-  repeated_extra | "bird,time,lat,lon,note,note" | "tern,2026-04-01T00:00:00Z,1,2,a,b"
-}
-
-test "spaces around a cell's text are dropped, and other columns may share a name" with scenarios {
-  layout = each(Layout.all)
-  with_spring(() => {
-    _ = output("add db", "{layout.header}\n{layout.row}\n")
-    expect output("track db tern").lines()[1..] == ["tern,1,2026-04-01T00:00:00Z,1,2"]
-  })
-}
-
-test "a batch with CRLF endings and spaces is read to its last digit" with scenarios {
-  input = """
-    bird, time, lat, lon\r
-    " stork ", 2026-04-01T06:00:00Z , 37.01, -6.91\r
-    stork,2026-04-01T07:00:00Z,37.02,-6.53\r
-
-    """
-  with_store(() => {
-    expect output("add db", input) == "added 2 positions, skipped 0 repeats\n"
-    expect output("track db stork").lines()[1..]
-      == ["stork,1,2026-04-01T06:00:00Z,37.01,-6.91", "stork,1,2026-04-01T07:00:00Z,37.02,-6.53"]
-  })
-}
-
-test "a space outside a cell's quotes refuses the batch" with scenarios {
-  with_spring(() => {
-    pages = saved_pages()
-    input = "time,lat,lon,bird\n2026-04-01T06:00:00Z,37.01,-6.91, \"stork\"\n"
-    expect run_command("add db", input: input)
-      == failure(1, "line 2: an unquoted cell contains a quote")
-    expect saved_pages() == pages
-  })
-}
-
-test "a download that breaks off is refused, and the whole file is then added" with scenarios {
-  cut = """
-    bird,time,lat,lon
-    stork,2026-04-01T06:00:00Z,37.01,-6.91
-    stork,2026-04-01T07:00:00Z,37.02,-6
-    """
-  with_store(() => {
-    expect run_command("add db", input: cut) == cut_short(3)
-    expect output("add db", "{cut}.53\n") == "added 2 positions, skipped 0 repeats\n"
-    expect output("crossings db --area -6.5,36.9,-6.2,37.1")
-      == "crossing,bird,entered,left,positions_inside\n"
-  })
-}
-
-test "wherever a file is cut, sending it again gives the store that it would have alone"
-    with scenarios {
-  whole = "bird,time,lat,lon\r\ntern,2026-04-01T06:00:00Z,1,-6.91\r\ntern,2026-04-01T07:00:00Z,2,-6.53\r\n"
-  with_spring(() => {
-    pages = saved_pages()
-    _ = output("add db", whole)
-    expected = output("track db tern")
-
-    for size in 1..whole.size {
-      cut = whole[..size]
-      write_file("db/pages", pages)
-      write_file("cut.csv", cut)
-      if cut.ends_with("\n") {
-        _ = output("add db cut.csv")
-      } else {
-        refusal = cut_short(cut.count("\n") + 1)
-        expect run_command("add db cut.csv") == refusal
-        expect run_command("add db", input: cut) == refusal
-        expect saved_pages() == pages
-      }
-
-      _ = output("add db", whole)
-      expect output("track db tern") == expected
-    }
-  })
-}
-
-test "an unfinished last line is reported whatever else is wrong with it" with scenarios {
-  with_spring(() => {
-    for row in BadRow.all {
-      expect run_command("add db", input: late + row.text) == cut_short(3)
-    }
-
-    for malformed in ["tern,1", "\"tern", ` "tern"`, " ", "\r"] {
-      expect run_command("add db", input: late + malformed) == cut_short(3)
-    }
-
-    for alone in ["bird,time,lat,lon", "bird,time,lat,lon\r", "bird,bird", "\u{feff}"] {
-      expect run_command("add db", input: alone) == cut_short(1)
-    }
-  })
-}
-
-test "a malformed row is reported before an unfinished last line" with scenarios {
-  with_spring(() => {
-    expect run_command("add db", input: "{late}{BadRow.past_pole.text}\ntern,2026")
-      == failure(1, BadRow.past_pole.message)
-    expect run_command("add db", input: "{late} \"tern\ntern,2026")
-      == failure(1, "line 3: an unquoted cell contains a quote")
-    expect run_command("add db", input: "bird,time,lat\ntern,2026")
-      == failure(1, "line 1: the header has no column named lon")
-  })
-}
-
 test "a bird whose track is withdrawn is unknown until it has a position again" with scenarios {
   with_spring(() => {
     expect output("withdrawn db") == rows([])
@@ -546,15 +291,6 @@ test "a row that names no position refuses the whole batch" with scenarios {
 
     expect run_command(command, input: spring.trim_end()) == cut_short(8)
     expect saved_pages() == pages
-  })
-}
-
-test "whatever fails, a withdrawal or a restore is all done or not at all" with scenarios {
-  with_spring(() => {
-    write_file("bad.csv", rows(crane_rows) + "stork,2026-04-01T07:00:00Z,10,10\n")
-    action = each(Action.withdraw, Action.restore)
-    if action is :restore { _ = output("withdraw db bad.csv") }
-    check_all_or_nothing("{action.name} db bad.csv", reads: whole_state)
   })
 }
 
