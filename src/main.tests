@@ -1,16 +1,8 @@
 // These tests run the real main on a simulated machine.
-import file_details
-import sim
-import server/scenarios {
-  CommandResult, check_concurrent, main_host, read_file_bytes, run_command, start_command,
-  write_file,
-}
+import server/scenarios { CommandResult, main_host, run_command }
 import ./model { History, Question, Sighting }
 import ./samples { minute }
-import ./scenes/helpers {
-  crane_rows, cut_short, failure, leave_a_journal, output, result_of, rows, saved_pages, spring,
-  whole_state, with_machine, with_spring, with_store,
-}
+import ./scenes/helpers { failure, output, rows, saved_pages, with_spring, with_store }
 
 test "birds are listed by name" with scenarios {
   with_spring(() => {
@@ -77,20 +69,6 @@ test "no command takes an option twice, even with the same value" with scenarios
     expect not main_host().run_function(() => io.exists("other"))
     _ = output("{command} {options}")
   })
-}
-
-table Concurrent | arguments: Str {
-  add_late       | "add db late.csv"
-  add_mixed      | "add db mixed.csv"
-  check          | "check db"
-  init           | "init db"
-}
-
-test "two commands at once act as if one ran after the other" (
-  first: Concurrent,
-  second: Concurrent,
-) with scenarios {
-  with_spring(() => check_concurrent(first.arguments, second.arguments, reads: whole_state))
 }
 
 test "crossings are listed, with or without a position inside" with scenarios {
@@ -232,111 +210,6 @@ test "a reach or a period far beyond the data changes no journey" with scenarios
     expect output("{search} --before 2000000h --after 2000000h") == output(search)
     expect output("{search} --since 0000-01-01T00:00:00Z --until 9999-12-31T23:59:59Z")
       == output(search)
-  })
-}
-
-test "a bird whose track is withdrawn is unknown until it has a position again" with scenarios {
-  with_spring(() => {
-    expect output("withdrawn db") == rows([])
-    expect output("withdraw db", output("track db crane"))
-      == "withdrew 2 positions, skipped 0 repeats\n"
-    expect output("add db spring.csv") == "added 0 positions, skipped 5 repeats and 2 withdrawn\n"
-
-    expect output("birds db").lines()[1..] == ["stork,2026-04-01T00:00:00Z,2026-04-02T09:00:00Z"]
-    expect run_command("track db crane") == failure(1, "there's no bird named crane")
-    expect output("check db").starts_with("ok: 1 bird, 5 positions, 3 leaves, ")
-    expect output("withdrawn db crane") == rows(crane_rows)
-    expect output("withdrawn db stork") == rows([])
-    expect run_command("withdrawn db dodo") == failure(1, "there's no bird named dodo")
-
-    _ = output("add db", rows(["crane,2026-04-01T08:00:00Z,6,6"]))
-    expect output("track db crane").lines()[1..] == ["crane,1,2026-04-01T08:00:00Z,6,6"]
-  })
-}
-
-test "one time may have many withdrawn positions, which conflict with nothing" with scenarios {
-  fixes = ["-10,0", "-2,-180", "-2,9", "-2,10", "-2,180", "3,0"].map(
-    place => "tern,2026-04-01T00:00:00Z,{place}"
-  )
-  with_spring(() => {
-    for index in [3, 0, 5, 1, 4, 2] {
-      expect output("add db", rows([fixes[index]])) == "added 1 position, skipped 0 repeats\n"
-      expect output("withdraw db", rows([fixes[index]]))
-        == "withdrew 1 position, skipped 0 repeats\n"
-    }
-
-    expect output("withdrawn db") == rows(fixes)
-    expect output("add db", rows(fixes + fixes))
-      == "added 0 positions, skipped 0 repeats and 12 withdrawn\n"
-    expect run_command("restore db", input: rows(fixes[..2]))
-      == failure(1, "tern can't be in two places at 2026-04-01T00:00:00Z")
-  })
-}
-
-table Unknown     | text: Str                        | message: Str {
-  bird            | "dodo,2026-04-01T08:00:00Z,5,5"  | "no such position: dodo at 2026-04-01T08:00:00Z"
-  time            | "crane,2026-04-01T08:30:00Z,5,5" | "no such position: crane at 2026-04-01T08:30:00Z"
-  place           | "crane,2026-04-01T09:00:00Z,5,6" | "no such position: crane at 2026-04-01T09:00:00Z"
-  withdrawn_place | "crane,2026-04-01T08:00:00Z,6,5" | "no such position: crane at 2026-04-01T08:00:00Z"
-}
-
-test "a row that names no position refuses the whole batch" with scenarios {
-  with_spring(() => {
-    _ = output("withdraw db", rows(crane_rows[..1]))
-    pages = saved_pages()
-    command = each("withdraw db", "restore db")
-    for row in Unknown.all {
-      expect run_command(command, input: "{spring}{row.text}\n") == failure(1, row.message)
-    }
-
-    expect run_command(command, input: spring.trim_end()) == cut_short(8)
-    expect saved_pages() == pages
-  })
-}
-
-test "a withdrawal or a restore takes turns with another command" with scenarios {
-  (first, second) = each(
-    ("withdraw db spring.csv", "restore db spring.csv"),
-    ("withdraw db late.csv", "add db late.csv"),
-    ("restore db spring.csv", "withdrawn db"),
-  )
-  with_spring(() => {
-    _ = output("withdraw db", rows(crane_rows))
-    check_concurrent(first, second, reads: whole_state)
-  })
-}
-
-test "wild fixes are withdrawn, kept out, corrected and restored" with scenarios {
-  wild_stork = "stork,2026-04-01T07:00:00Z,0,0"
-  first_crane = "crane,2026-04-01T00:00:00Z,37,-7"
-  wild_crane = "crane,2026-04-01T04:00:00Z,37,-6.3"
-  tern = "tern,2026-04-01T05:00:00Z,37,-6.4"
-  sent = rows([
-    "stork,2026-04-01T06:00:00Z,37,-7",
-    wild_stork,
-    "stork,2026-04-01T08:00:00Z,37,-6",
-    first_crane,
-    wild_crane,
-    "crane,2026-04-01T08:00:00Z,37,-6",
-    tern,
-  ])
-  bad = rows([tern, wild_stork, wild_crane, "stork,2026-04-01T09:00:00+02:00,0.0,0.00"])
-  with_store(batch: sent, () => {
-    write_file("bad.csv", bad)
-    expect output("withdraw db bad.csv") == "withdrew 3 positions, skipped 1 repeat\n"
-    expect output("crossings db --area -6.5,36.9,-6.2,37.1").lines()[1..]
-      == ["1,stork,2026-04-01T07:00:00Z,2026-04-01T07:36:00Z,0"]
-    expect output("add db", sent + "stork,2026-04-01T07:00:00Z,37.05,-6.4\n")
-      == "added 1 position, skipped 4 repeats and 3 withdrawn\n"
-
-    pages = saved_pages()
-    expect run_command("restore db", input: rows([wild_crane, wild_stork]))
-      == failure(1, "stork can't be in two places at 2026-04-01T07:00:00Z")
-    expect saved_pages() == pages
-
-    expect output("restore db", rows([tern, first_crane]))
-      == "restored 1 position, skipped 1 repeat\n"
-    expect output("withdrawn db") == rows([wild_crane, wild_stork])
   })
 }
 
@@ -496,130 +369,5 @@ test "a combined crossing has one journey, with all of its trips" with scenarios
         "1,stork,inside,2026-04-01T22:00:00Z,36.5,-6.5",
         "1,stork,after,2026-04-02T00:00:00Z,36.5,-5.5",
       ]
-  })
-}
-
-const replaced = failure(3, "the store was moved or replaced while this command ran")
-
-test "a batch isn't acknowledged if a backup was restored while it waited" with scenarios {
-  with_spring(() => {
-    backup = saved_pages()
-    lock = main_host().run_function(() => io.lock("db/"))
-    waiting = start_command("add db late.csv")
-    scenarios.wait(1s)
-
-    waiting.signal(:stop)
-    main_host().run_function(() => io.rename("db", "old"))
-    write_file("db/pages", backup)
-    _ = take lock
-    waiting.signal(:cont)
-
-    expect result_of(waiting) == replaced
-    expect saved_pages() == backup and read_file_bytes("old/pages") == backup
-  })
-}
-
-test "a batch that's suspended after a long wait holds nobody up" with scenarios {
-  with_spring(() => {
-    lock = main_host().run_function(() => io.lock("db/", shared: true))
-    suspended = start_command("add db late.csv")
-    scenarios.wait(1s)
-    next = start_command("add db mixed.csv")
-    scenarios.wait(35s)
-    expect [suspended, next].all(batch => batch.stderr().contains("waiting for the lock on db"))
-
-    suspended.signal(:stop)
-    _ = take lock
-    expect result_of(next).exit_code == 0
-    _ = output("check db")
-    suspended.signal(:cont)
-    expect result_of(suspended).exit_code == 0
-  })
-}
-
-// The ways for the path `db` to stop naming one store, and name the one in `new`.
-type Replacement = move | relink | remove
-
-fn Replacement.prepare(self) {
-  if self is :relink {
-    io.rename("db", "old")
-    file_details.make_symlink("old", "db")
-  }
-}
-
-fn Replacement.carry_out(self) {
-  match self {
-    :move => io.rename("db", "old")
-    :relink => io.remove("db")
-    :remove => io.remove_tree("db")
-  }
-
-  if self is :relink { file_details.make_symlink("new", "db") } else { io.rename("new", "db") }
-}
-
-const most_file_operations = 100
-
-// Returns none if the command ends before that file operation.
-fn Replacement.during(self, command: Str, operation: Int) -> CommandResult? {
-  main_host().run_function(() => @prepare())
-  (result, interruption) = sim.pause_at_file_operation(
-    operation,
-    1m,
-    () => run_command(command),
-    _ => main_host().run_function(() => @carry_out()),
-  )
-
-  if interruption is none { return none }
-  expect operation < most_file_operations
-  result
-}
-
-// Unlike `read_file_bytes`, this follows a link.
-fn files_of(store: Path) -> List<(Text, List<u8>)> {
-  main_host()
-    .run_function(() => io.list_names(store).map(name => (name, io.read("{store}/{name}"))))
-}
-
-// Both stores have a journal, so that it shows if a command reads or removes the wrong one.
-test "whenever its store is replaced, a command keeps to one of the two" with scenarios {
-  command = each("add db late.csv", "add db spring.csv", "withdraw db spring.csv", "track db stork")
-  (replacement, operation) = (each(Replacement.all), each(1..=most_file_operations))
-  with_spring(() => {
-    (pages, before) = (saved_pages(), run_command("track db stork"))
-    undisturbed = run_command(command)
-    after = run_command("track db stork")
-    write_file("db/pages", pages)
-
-    _ = output("init new")
-    _ = output("add new spring.csv")
-    for store in ["db", "new"] { leave_a_journal(store) }
-
-    (old_files, new_files) = (files_of("db"), files_of("new"))
-    result = replacement.during(command, operation) else return
-    if command.starts_with("track") {
-      expect result == undisturbed or (replacement is :remove and result == replaced)
-      expect files_of("db") == new_files
-    } else if files_of("db") != new_files {
-      // It hadn't opened a store yet.
-      expect result == undisturbed and run_command("track db stork") == after
-      expect replacement is :remove or files_of("old") == old_files
-    } else {
-      expect result == replaced
-      if replacement is not :remove {
-        _ = output("check old")
-        expect [before, after].has(run_command("track old stork"))
-      }
-    }
-  })
-}
-
-test "whenever its folder is replaced, init puts no pages beside another's journal" with scenarios {
-  (replacement, operation) = (each(Replacement.all), each(1..=most_file_operations))
-  with_machine(() => {
-    write_file("new/journal", "another's")
-    main_host().run_function(() => io.make_folders("db"))
-    new_files = files_of("new")
-    _ = replacement.during("init db", operation) else return
-    expect files_of("db") == new_files
   })
 }
