@@ -1,4 +1,5 @@
 // Reads a whole store, and checks that its chains and its trees agree with each other.
+import ./chain { PagedLeaf, head_time }
 import ./directory
 import ./flight_store { Store }
 import ./pager { Damaged, PageId }
@@ -63,16 +64,16 @@ pub fn check(store: Store) -> Summary {
 }
 
 // Reading a leaf checks the order of its positions, and `leaf_after` checks the order of the
-// leaves.
+// leaves. Each key is worked out here, so that a slip in `PagedLeaf.entry` would be noticed.
 fn follow_chain(store: Store, bird: BirdId, edit expected: Expected) {
-  var (page, leaf) = store.leaf_for(bird, flight_store.head_time)
+  var PagedLeaf { page, leaf } = store.leaf_for(bird, head_time)
   var previous: PageId? = none
   loop {
     if leaf.previous != previous {
       fail Damaged { page, problem: "it links back to the wrong leaf" }
     }
 
-    since = if previous is none { flight_store.head_time } else { leaf.positions[0].time }
+    since = if previous is none { head_time } else { leaf.positions[0].time }
     if store.directory.find(store.pages, bird, since) != page {
       fail Damaged { page, problem: "the directory doesn't lead to it" }
     }

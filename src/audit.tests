@@ -24,7 +24,7 @@ test "each kind of inconsistency is noticed" {
   summary = check(store)
   expect (summary.birds, summary.positions, summary.leaves) == (1, 9, 3)
 
-  var (page, leaf) = store.leaf_for(0, minute(4))
+  var PagedLeaf { page, leaf } = store.leaf_for(0, minute(4))
   store.commit()
 
   var pages = pager.open("store", :writing)
@@ -64,7 +64,7 @@ test "a position that's both in use and withdrawn is noticed" {
   var store = small_store(1h)
   _ = store.add("tern", List.filled_by(9, time => at(time, 0, 0)))
   _ = store.withdraw("tern", [at(4, 0, 0)])
-  var (page, leaf) = store.leaf_for(0, minute(4))
+  var PagedLeaf { page, leaf } = store.leaf_for(0, minute(4))
   store.commit()
 
   var pages = pager.open("store", :writing)

@@ -1,31 +1,44 @@
-// Keeps a chain linked when one of its leaves outgrows its page.
+// How leaves make up a chain: the key that the directory has each under, and the links that keep
+// them together when one outgrows its page.
 import ./directory
 import ./leaf { Capacity, Filling, Leaf }
 import ./pager { PageId, Pager }
 import ./position { Position }
+import ./region
 
-// One of the leaves that take the place of one that has grown, and its page.
-pub data Part { page: PageId, leaf: Leaf }
+// A leaf, and the page that it's stored in or is about to be.
+pub data PagedLeaf { page: PageId, leaf: Leaf }
 
-// Cuts the leaf at `page` into parts that fit, and allocates their pages. It stores nothing.
-pub fn divide(edit pages: Pager, page: PageId, grown: Leaf, capacity: Capacity) -> List<Part> {
+// The directory has a chain's first leaf under this time, and every other under that of its first
+// position. So only a first leaf can gain a position at its front, and adding changes no key.
+pub const head_time = region.earliest
+
+pub fn PagedLeaf.entry(self) -> directory.Entry {
+  since = if @leaf.previous is none { head_time } else { @leaf.positions[0].time }
+  directory.Entry { bird: @leaf.bird, since, page: @page }
+}
+
+// Cuts a leaf into parts that fit, and allocates their pages. It stores nothing.
+pub fn divide(edit pages: Pager, grown: PagedLeaf, capacity: Capacity) -> List<PagedLeaf> {
   // The parts hold the same positions in the same order.
   claim if succeeds {
-    result.flat_map(part => part.leaf.positions) == grown.positions
+    result.flat_map(part => part.leaf.positions) == grown.leaf.positions
   }
 
   claim if succeeds {
     every part in result {
-      part.leaf.bird == grown.bird and part.leaf.positions.size <= capacity
+      part.leaf.bird == grown.leaf.bird and part.leaf.positions.size <= capacity
     }
   }
 
   // They take the leaf's place in its chain, and are linked to each other both ways.
   claim if succeeds {
-    result.size > 0 and result[0].page == page and result[0].leaf.previous == grown.previous
+    result.size > 0
+      and result[0].page == grown.page
+      and result[0].leaf.previous == grown.leaf.previous
   }
 
-  claim if succeeds { result[result.size - 1].leaf.next == grown.next }
+  claim if succeeds { result[result.size - 1].leaf.next == grown.leaf.next }
   claim if succeeds {
     every i in 1..result.size {
       result[i - 1].leaf.next == result[i].page and result[i].leaf.previous == result[i - 1].page
@@ -42,11 +55,11 @@ pub fn divide(edit pages: Pager, page: PageId, grown: Leaf, capacity: Capacity) 
   claim if succeeds { Pager.allocate.calls.size == result.size - 1 }
   claim if fails { Pager.allocate failed _ }
 
-  filling = if grown.next is none { Filling.packed } else { Filling.even }
-  bundles = leaf.split(grown.positions, capacity, filling)
-  var homes: List<PageId> = [page]
+  filling = if grown.leaf.next is none { Filling.packed } else { Filling.even }
+  bundles = leaf.split(grown.leaf.positions, capacity, filling)
+  var homes: List<PageId> = [grown.page]
   for count in 1..bundles.size {
-    invariant homes.size == count and homes[0] == page
+    invariant homes.size == count and homes[0] == grown.page
     invariant every i in 1..homes.size {
       is_allocated(homes[i])
         and pages.allocated.has(homes[i])
@@ -56,25 +69,25 @@ pub fn divide(edit pages: Pager, page: PageId, grown: Leaf, capacity: Capacity) 
     homes.push(pages.allocate())
   }
 
-  var parts = List<Part>()
+  var parts = List<PagedLeaf>()
   for index, positions in bundles {
     invariant parts.size == index
     invariant every i, part in parts {
       part.page == homes[i]
-        and part.leaf.bird == grown.bird
+        and part.leaf.bird == grown.leaf.bird
         and part.leaf.positions.size <= capacity
-        and part.leaf.previous == (homes.get(i - 1) else grown.previous)
-        and part.leaf.next == (homes.get(i + 1) else grown.next)
+        and part.leaf.previous == (homes.get(i - 1) else grown.leaf.previous)
+        and part.leaf.next == (homes.get(i + 1) else grown.leaf.next)
     }
 
-    parts.push(Part {
+    parts.push(PagedLeaf {
       page: homes[index],
       leaf: Leaf {
-        bird: grown.bird,
+        bird: grown.leaf.bird,
         positions,
-        previous: homes.get(index - 1) else grown.previous,
-        next: homes.get(index + 1) else grown.next,
-        parent: if index == 0 { grown.parent } else { none },
+        previous: homes.get(index - 1) else grown.leaf.previous,
+        next: homes.get(index + 1) else grown.leaf.next,
+        parent: if index == 0 { grown.leaf.parent } else { none },
       },
     })
   }
@@ -84,12 +97,8 @@ pub fn divide(edit pages: Pager, page: PageId, grown: Leaf, capacity: Capacity) 
 
 spec fn is_allocated(page: PageId) -> Bool { Pager.allocate returned page }
 
-pub fn Part.entry(self) -> directory.Entry {
-  directory.Entry { bird: @leaf.bird, since: @leaf.positions[0].time, page: @page }
-}
-
 // `following` is the position after all of the parts.
-pub fn position_after_part(parts: [Part], index: Size, following: Position?) -> Position? {
+pub fn position_after_part(parts: [PagedLeaf], index: Size, following: Position?) -> Position? {
   claim result
     == if index + 1 < parts.size { some(parts[index + 1].leaf.positions[0]) } else { following }
 

@@ -2,7 +2,7 @@
 part withdrawal
 
 import bytes { Bytes }
-import ./chain { Part, divide, link_back, position_after_part }
+import ./chain { PagedLeaf, divide, head_time, link_back, position_after_part }
 import ./directory { Directory }
 import ./home { Access }
 import ./leaf { Leaf }
@@ -128,6 +128,12 @@ pub fn Store.add(edit self, name: BirdName, take positions: List<Position>) -> T
   Tally { changed: @put_in_chain(bird, arriving, :best_fit), withdrawn: size - arriving.size }
 }
 
+fn sorted_except(take positions: List<Position>, skipped: Set<Position>) -> List<Position> {
+  if not skipped.is_empty() { positions.retain(position => not skipped.has(position)) }
+  positions.sort_by_int(position => position.time.micros())
+  positions
+}
+
 // Returns how many of the positions were new to the chain.
 fn Store.put_in_chain(edit self, bird: BirdId, sorted: [Position], placement: Placement) -> Size {
   proved require every j in 0..sorted.size {
@@ -160,30 +166,32 @@ fn Store.extend_chain(edit self, bird: BirdId, sorted: [Position], placement: Pl
   }
 
   // A leaf keeps its page, its links and its positions, and gains only some of these.
-  claim before Store.save_leaf(_, home, grown, _, _) {
+  claim before Store.save_grown(_, grown, _, _) {
     last Store.leaf_for returned found
-      and home == found.0
-      and (grown.bird, grown.previous, grown.next) == (bird, found.1.previous, found.1.next)
-      and every position in found.1.positions { grown.positions.has(position) }
-      and every position in grown.positions {
-        found.1.positions.has(position) or sorted.has(position)
+      and grown.page == found.page
+      and (grown.leaf.bird, grown.leaf.previous, grown.leaf.next)
+        == (bird, found.leaf.previous, found.leaf.next)
+      and every position in found.leaf.positions { grown.leaf.positions.has(position) }
+      and every position in grown.leaf.positions {
+        found.leaf.positions.has(position) or sorted.has(position)
       }
   }
 
   // It still ends before the next leaf begins.
-  claim before Store.save_leaf(_, _, grown, next, _) {
+  claim before Store.save_grown(_, grown, next, _) {
     last Store.leaf_for returned found
-      and last Store.position_after(current: found.1) returned next
-      and every position in grown.positions {
+      and last Store.position_after(current: found.leaf) returned next
+      and every position in grown.leaf.positions {
         next is not some(limit) or position.time < limit.time
       }
   }
 
   // Only a chain's first leaf gains a position at its front, so none reaches into the one before
   // it.
-  claim before Store.save_leaf(_, _, grown, _, _) {
+  claim before Store.save_grown(_, grown, _, _) {
     last Store.leaf_for returned found
-      and (grown.previous is none or found.1.positions[0].time <= grown.positions[0].time)
+      and (grown.leaf.previous is none
+        or found.leaf.positions[0].time <= grown.leaf.positions[0].time)
   }
 
   var added = 0, done = 0
@@ -192,32 +200,34 @@ fn Store.extend_chain(edit self, bird: BirdId, sorted: [Position], placement: Pl
     invariant every i in 0..done { is_kept(bird, sorted[i]) }
     decreases sorted.size - done
 
-    (page, target) = @leaf_for(bird, sorted[done].time)
-    following = @position_after(target)
-    count = count_belonging(sorted[done..], page, target, following)
-    merged = leaf.merge(target.positions, sorted[done..done + count])
+    target = @leaf_for(bird, sorted[done].time)
+    following = @position_after(target.leaf)
+    count = count_belonging(sorted[done..], target, following)
+    merged = leaf.merge(target.leaf.positions, sorted[done..done + count])
     prove every position in merged {
-      target.positions.has(position) or sorted[done..done + count].has(position)
+      target.leaf.positions.has(position) or sorted[done..done + count].has(position)
     }
 
-    proof leaf.all_pairs_are_in_order(target.positions)
-    proof leaf.same_size_adds_nothing(target.positions, merged)
+    proof leaf.all_pairs_are_in_order(target.leaf.positions)
+    proof leaf.same_size_adds_nothing(target.leaf.positions, merged)
     done += count
-    if merged.size == target.positions.size { continue }
+    if merged.size == target.leaf.positions.size { continue }
 
-    added += merged.size - target.positions.size
-    @save_leaf(page, Leaf { ..target, positions: merged }, following, placement)
+    added += merged.size - target.leaf.positions.size
+    grown = PagedLeaf { page: target.page, leaf: Leaf { ..target.leaf, positions: merged } }
+    @save_grown(grown, following, placement)
   }
 
   added
 }
 
 // Returns how many of the positions belong in the leaf that the directory gave for the first.
-fn count_belonging(sorted: [Position], page: PageId, target: Leaf, following: Position?) -> Size {
+fn count_belonging(sorted: [Position], target: PagedLeaf, following: Position?) -> Size {
   count =
     sorted.partition_point(position => following is not some(limit) or position.time < limit.time)
-  if count == 0 or (target.previous is not none and sorted[0].time < target.positions[0].time) {
-    fail Damaged { page, problem: "the directory leads to it for the wrong time" }
+  if count == 0
+      or (target.leaf.previous is not none and sorted[0].time < target.leaf.positions[0].time) {
+    fail Damaged { page: target.page, problem: "the directory leads to it for the wrong time" }
   }
 
   count
@@ -226,52 +236,41 @@ fn count_belonging(sorted: [Position], page: PageId, target: Leaf, following: Po
 // Says whether the position is in one of the bird's leaves that has been read or saved.
 spec fn is_kept(bird: BirdId, position: Position) -> Bool {
   any Store.leaf_for(_, _, _) returned found {
-    found.1.bird == bird and found.1.positions.has(position)
+    found.leaf.bird == bird and found.leaf.positions.has(position)
   }
-    or any Store.save_leaf(_, _, grown, _, _) returned _ {
-      grown.bird == bird and grown.positions.has(position)
+    or any Store.save_grown(_, grown, _, _) returned _ {
+      grown.leaf.bird == bird and grown.leaf.positions.has(position)
     }
 }
-
-// The directory has a chain's first leaf under this time, and every other under that of its first
-// position. So only a first leaf can gain a position at its front, and adding changes no key.
-pub const head_time = region.earliest
 
 fn Store.start_chain(edit self, bird: BirdId, sorted: [Position]) -> Size {
   // The new chain has just these positions.
   claim if succeeds {
-    last Store.save_leaf(_, _, first, _, _) returned _
-      and first.bird == bird
-      and first.previous is none
-      and first.next is none
-      and every position: Position { first.positions.has(position) == sorted.has(position) }
+    last Store.save_grown(_, first, _, _) returned _
+      and first.leaf.bird == bird
+      and first.leaf.previous is none
+      and first.leaf.next is none
+      and every position: Position { first.leaf.positions.has(position) == sorted.has(position) }
   }
 
   positions = leaf.merge([], sorted)
-  added = positions.size
-  page = @pages.allocate()
-  @directory.insert(edit @pages, directory.Entry { bird, since: head_time, page })
 
   // allow(slow-guard): checking the order costs less than the merge that made it.
-  @save_leaf(page, Leaf { bird, positions }, none, :best_fit)
-  added
+  first = PagedLeaf { page: @pages.allocate(), leaf: Leaf { bird, positions } }
+  @directory.insert(edit @pages, first.entry())
+  @save_grown(first, none, :best_fit)
+  first.leaf.positions.size
 }
 
 // Stores a leaf that has gained positions. What doesn't fit goes into new leaves, linked in after
 // it.
-fn Store.save_leaf(
-  edit self,
-  page: PageId,
-  grown: Leaf,
-  following: Position?,
-  placement: Placement,
-) {
-  claim before divide(_, home, whole, _) { home == page and whole == grown }
+fn Store.save_grown(edit self, grown: PagedLeaf, following: Position?, placement: Placement) {
+  claim before divide(_, whole, _) { whole == grown }
 
   // Each part is stored under bounds that take in the flight to the next leaf.
   claim if succeeds {
     last divide returned parts and every index, part in parts {
-      Store.save_part(_, part, position_after_part(parts, index, following), _) returned _
+      Store.save_leaf(_, part, position_after_part(parts, index, following), _) returned _
     }
   }
 
@@ -281,25 +280,25 @@ fn Store.save_leaf(
       and every index in 1..parts.size { Directory.insert(entry: parts[index].entry()) returned _ }
   }
 
-  claim if succeeds and grown.next is some(next) {
+  claim if succeeds and grown.leaf.next is some(next) {
     last divide returned parts
       and (parts.size == 1 or link_back(_, next, parts[parts.size - 1].page) returned _)
   }
 
-  parts = divide(edit @pages, page, grown, @settings.leaf_capacity)
+  parts = divide(edit @pages, grown, @settings.leaf_capacity)
 
   // A first leaf may have grown at its front, so what stays in its page can be far from where it
   // was.
-  has_moved = grown.previous is none and parts.size > 1
+  has_moved = grown.leaf.previous is none and parts.size > 1
   for index, part in parts {
     invariant every done in 0..index {
-      Store.save_part(_, parts[done], position_after_part(parts, done, following), _) returned _
+      Store.save_leaf(_, parts[done], position_after_part(parts, done, following), _) returned _
     }
 
     invariant every done in 1..index { Directory.insert(entry: parts[done].entry()) returned _ }
 
     if index > 0 { @directory.insert(edit @pages, part.entry()) }
-    @save_part(
+    @save_leaf(
       part,
       position_after_part(parts, index, following),
       if has_moved { :best_fit } else { placement },
@@ -307,39 +306,45 @@ fn Store.save_leaf(
   }
 
   // The next leaf is read only now, since the spatial tree may just have given it a new parent.
-  if parts.size > 1 and grown.next is some(next) {
+  if parts.size > 1 and grown.leaf.next is some(next) {
     link_back(edit @pages, next, parts[parts.size - 1].page)
   }
 }
 
-fn Store.save_part(edit self, part: Part, following: Position?, placement: Placement) {
+// Stores a leaf that fits in its page. `following` is the next leaf's first position.
+fn Store.save_leaf(edit self, saved: PagedLeaf, following: Position?, placement: Placement) {
   claim if succeeds {
     SpatialTree.put(
       _,
       _,
-      part.page,
-      part.leaf,
-      part.leaf.bounds(following, @settings.max_silence),
+      saved.page,
+      saved.leaf,
+      saved.leaf.bounds(following, @settings.max_silence),
       _,
     ) returned _
   }
 
   @spatial.put(
     edit @pages,
-    part.page,
-    part.leaf,
-    part.leaf.bounds(following, @settings.max_silence),
+    saved.page,
+    saved.leaf,
+    saved.leaf.bounds(following, @settings.max_silence),
     placement,
   )
 }
 
-// Returns the leaf where the bird's position at this time is or would be, and its page.
-pub fn Store.leaf_for(self, bird: BirdId, time: Moment) -> (PageId, Leaf) {
+// Says whether any of the bird's positions is in use. Only a withdrawal can leave it with none.
+pub fn Store.has_chain(self, bird: BirdId) -> Bool {
+  @withdrawn.is_empty() or @directory.find(@pages, bird, region.latest) is not none
+}
+
+// Returns the leaf where the bird's position at this time is or would be.
+pub fn Store.leaf_for(self, bird: BirdId, time: Moment) -> PagedLeaf {
   page = @directory.find(@pages, bird, max(time, head_time))
     else fail Damaged { page: pager.root_page, problem: "a bird has no chain" }
   found = @pages.load<Leaf>(page)
   if found.bird != bird { fail Damaged { page, problem: "it belongs to another bird" } }
-  (page, found)
+  PagedLeaf { page, leaf: found }
 }
 
 // Time has to advance along each link, so that a damaged chain can't be followed in a circle.

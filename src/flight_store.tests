@@ -98,7 +98,7 @@ test "a conflict is noticed wherever it is in a leaf" {
 test "a directory that leads to the wrong leaf is damage, and not a loop or a misplaced position" {
   var store = small_store(10m)
   _ = store.add("tern", tern_at([0, 10, 20, 30, 40]))
-  var (page, second) = store.leaf_for(0, minute(30))
+  var PagedLeaf { page, leaf: second } = store.leaf_for(0, minute(30))
   store.commit()
 
   // The second leaf no longer starts at minute 30, where the directory has it.

@@ -1,4 +1,5 @@
 // Follows a bird's chain in either direction, with one leaf in memory at a time.
+import ./chain { PagedLeaf }
 import ./flight_store { Store }
 import ./leaf { Leaf }
 import ./pager { Damaged }
@@ -13,7 +14,7 @@ pub type Cursor { pub readonly leaf: Leaf, index: Size } where index < leaf.posi
 
 // Starts at the bird's last position at or before `time`, or if it has none, at its first.
 pub fn Cursor.new(store: Store, bird: BirdId, time: Moment) -> Cursor {
-  (_, leaf) = store.leaf_for(bird, time)
+  leaf = store.leaf_for(bird, time).leaf
   Cursor { index: index_at(leaf, time), leaf }
 }
 
@@ -26,7 +27,7 @@ pub fn Cursor.move_to(edit self, store: Store, bird: BirdId, time: Moment) {
   @index = index_at(@leaf, time)
   if @is_at(bird, time) { return }
 
-  (page, leaf) = store.leaf_for(bird, time)
+  PagedLeaf { page, leaf } = store.leaf_for(bird, time)
   self = Cursor { index: index_at(leaf, time), leaf }
   if not @is_at(bird, time) {
     fail Damaged { page, problem: "the directory leads to it for the wrong time" }

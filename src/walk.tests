@@ -51,7 +51,7 @@ test "a position that's outside by less than a microsecond's flight isn't called
 test "a link that leads back in a circle is damage, and isn't followed" {
   var store = small_store(2m)
   _ = store.add("tern", List.filled_by(6, time => at(time, 0, 0)))
-  (page, second) = store.leaf_for(0, minute(3))
+  PagedLeaf { page, leaf: second } = store.leaf_for(0, minute(3))
   store.commit()
 
   var pages = pager.open("store", :writing)

@@ -53,17 +53,6 @@ fn Store.require_in_use(self, bird: BirdId, sorted: [Position]) {
   while done < sorted.size { done += @holder_of(bird, sorted[done..]).count }
 }
 
-// Says whether any of the bird's positions is in use. Only a withdrawal can leave it with none.
-pub fn Store.has_chain(self, bird: BirdId) -> Bool {
-  @withdrawn.is_empty() or @directory.find(@pages, bird, region.latest) is not none
-}
-
-fn sorted_except(take positions: List<Position>, skipped: Set<Position>) -> List<Position> {
-  if not skipped.is_empty() { positions.retain(position => not skipped.has(position)) }
-  positions.sort_by_int(position => position.time.micros())
-  positions
-}
-
 // Takes the positions out of the bird's leaves, and returns how many different ones there were.
 fn Store.shorten_chain(edit self, bird: BirdId, sorted: [Position]) -> Size {
   claim if succeeds {
@@ -71,14 +60,14 @@ fn Store.shorten_chain(edit self, bird: BirdId, sorted: [Position]) -> Size {
   }
 
   // A leaf gains nothing, and loses no position but these.
-  claim before Store.drop_leaf(_, page, gone, following) {
-    is_as_read(page, gone, following) and every position in gone.positions { sorted.has(position) }
+  claim before Store.drop_leaf(_, gone, following) {
+    is_as_read(gone, following) and every position in gone.leaf.positions { sorted.has(position) }
   }
 
-  claim before Store.shrink_leaf(_, page, was, kept, following) {
-    is_as_read(page, was, following)
-      and every position in was.positions { kept.has(position) or sorted.has(position) }
-      and every position in kept { was.positions.has(position) }
+  claim before Store.shrink_leaf(_, was, kept, following) {
+    is_as_read(was, following)
+      and every position in was.leaf.positions { kept.has(position) or sorted.has(position) }
+      and every position in kept { was.leaf.positions.has(position) }
   }
 
   var removed = 0, done = 0
@@ -88,11 +77,11 @@ fn Store.shorten_chain(edit self, bird: BirdId, sorted: [Position]) -> Size {
 
     holder = @holder_of(bird, sorted[done..])
     done += holder.count
-    removed += holder.leaf.positions.size - holder.others.size
+    removed += holder.target.leaf.positions.size - holder.others.size
     if holder.others.is_empty() {
-      @drop_leaf(holder.page, holder.leaf, holder.following)
+      @drop_leaf(holder.target, holder.following)
     } else {
-      @shrink_leaf(holder.page, holder.leaf, holder.others, holder.following)
+      @shrink_leaf(holder.target, holder.others, holder.following)
     }
   }
 
@@ -102,106 +91,109 @@ fn Store.shorten_chain(edit self, bird: BirdId, sorted: [Position]) -> Size {
 // Says whether the position was in one of the bird's leaves, which has been freed or saved without
 // it.
 spec fn is_taken_out(bird: BirdId, position: Position) -> Bool {
-  any Store.drop_leaf(_, _, gone, _) returned _ {
-    gone.bird == bird and gone.positions.has(position)
+  any Store.drop_leaf(_, gone, _) returned _ {
+    gone.leaf.bird == bird and gone.leaf.positions.has(position)
   }
-    or any Store.shrink_leaf(_, _, was, kept, _) returned _ {
-      was.bird == bird and was.positions.has(position) and not kept.has(position)
+    or any Store.shrink_leaf(_, was, kept, _) returned _ {
+      was.leaf.bird == bird and was.leaf.positions.has(position) and not kept.has(position)
     }
 }
 
-spec fn is_as_read(page: PageId, target: Leaf, following: Position?) -> Bool {
-  last Store.holder_of returned holder
-    and (holder.page, holder.leaf, holder.following) == (page, target, following)
+spec fn is_as_read(target: PagedLeaf, following: Position?) -> Bool {
+  last Store.holder_of returned holder and (holder.target, holder.following) == (target, following)
 }
 
 // A leaf that has the first `count` of some positions, and `others` besides. `following` is the
 // next leaf's first position.
-data Holder { page: PageId, leaf: Leaf, following: Position?, count: Size, others: List<Position> }
+data Holder { target: PagedLeaf, following: Position?, count: Size, others: List<Position> }
 
 // Finds the leaf for the first of the positions, and fails unless it has all that belong there.
 fn Store.holder_of(self, bird: BirdId, sorted: [Position]) -> Holder {
   require sorted.size > 0
   claim if succeeds {
     last Store.leaf_for returned found
-      and found == (result.page, result.leaf)
-      and last Store.position_after(current: found.1) returned next
+      and found == result.target
+      and last Store.position_after(current: found.leaf) returned next
       and next == result.following
   }
 
   claim if succeeds {
-    result.leaf.bird == bird
+    result.target.leaf.bird == bird
       and 0 < result.count <= sorted.size
       and every i in 0..result.count {
-        result.leaf.positions.has(sorted[i]) and not result.others.has(sorted[i])
+        result.target.leaf.positions.has(sorted[i]) and not result.others.has(sorted[i])
       }
-      and every position in result.leaf.positions {
+      and every position in result.target.leaf.positions {
         result.others.has(position) or sorted.has(position)
       }
-      and every position in result.others { result.leaf.positions.has(position) }
+      and every position in result.others { result.target.leaf.positions.has(position) }
   }
 
   if not @has_chain(bird) { fail leaf.Missing { time: sorted[0].time } }
 
-  (page, target) = @leaf_for(bird, sorted[0].time)
-  following = @position_after(target)
-  count = count_belonging(sorted, page, target, following)
-  others = leaf.without(target.positions, sorted[..count])
-  Holder { page, leaf: target, following, count, others }
+  target = @leaf_for(bird, sorted[0].time)
+  following = @position_after(target.leaf)
+  count = count_belonging(sorted, target, following)
+  others = leaf.without(target.leaf.positions, sorted[..count])
+  Holder { target, following, count, others }
 }
 
 // A leaf isn't merged with another, however few positions it keeps, so it has room to restore them.
-fn Store.shrink_leaf(edit self, page: PageId, was: Leaf, kept: [Position], following: Position?) {
+fn Store.shrink_leaf(edit self, was: PagedLeaf, kept: [Position], following: Position?) {
   // The leaf is saved with its links, and the one before it is told of a new first position.
   claim if succeeds {
-    any Store.save_part(_, saved, end, _) returned _ {
-      saved.page == page and saved.leaf == Leaf { ..was, positions: kept } and end == following
+    any Store.save_leaf(_, saved, end, _) returned _ {
+      saved.page == was.page
+        and saved.leaf == Leaf { ..was.leaf, positions: kept }
+        and end == following
     }
   }
 
-  claim if succeeds and was.previous is some(previous) and kept[0] != was.positions[0] {
-    Store.link_forward(_, previous, some(page), some(kept[0])) returned _
+  claim if succeeds and was.leaf.previous is some(previous) and kept[0] != was.leaf.positions[0] {
+    Store.link_forward(_, previous, some(was.page), some(kept[0])) returned _
   }
 
   // allow(slow-guard): checking the order costs less than storing the leaf.
-  shrunk = Leaf { ..was, positions: kept }
-  @save_part(Part { page, leaf: shrunk }, following, :same_parent)
+  shrunk = PagedLeaf { page: was.page, leaf: Leaf { ..was.leaf, positions: kept } }
+  @save_leaf(shrunk, following, :same_parent)
 
   // Its key and the flight from the leaf before both depend on its first position.
-  if was.previous is some(previous) and kept[0] != was.positions[0] {
-    @change_key(page, was, shrunk)
-    @link_forward(previous, page, kept[0])
+  if was.leaf.previous is some(previous) and kept[0] != was.leaf.positions[0] {
+    @change_key(was, shrunk)
+    @link_forward(previous, was.page, kept[0])
   }
 }
 
 // Frees a leaf, and links its neighbors to each other.
-fn Store.drop_leaf(edit self, page: PageId, gone: Leaf, following: Position?) {
-  claim if succeeds and gone.previous is some(previous) {
-    Store.link_forward(_, previous, gone.next, following) returned _
+fn Store.drop_leaf(edit self, gone: PagedLeaf, following: Position?) {
+  claim if succeeds and gone.leaf.previous is some(previous) {
+    Store.link_forward(_, previous, gone.leaf.next, following) returned _
   }
 
-  claim if succeeds and gone.next is some(next) { link_back(_, next, gone.previous) returned _ }
-
-  @directory.remove(edit @pages, entry_for(page, gone))
-  @spatial.remove(edit @pages, page, gone.parent)
-  @pages.free(page)
-
-  if gone.previous is some(previous) { @link_forward(previous, gone.next, following) }
-
-  next = gone.next else return
-  if gone.previous is none {
-    head = @pages.load<Leaf>(next)
-    @change_key(next, head, Leaf { ..head, previous: none })
+  claim if succeeds and gone.leaf.next is some(next) {
+    link_back(_, next, gone.leaf.previous) returned _
   }
 
-  link_back(edit @pages, next, gone.previous)
+  @directory.remove(edit @pages, gone.entry())
+  @spatial.remove(edit @pages, gone.page, gone.leaf.parent)
+  @pages.free(gone.page)
+
+  if gone.leaf.previous is some(previous) { @link_forward(previous, gone.leaf.next, following) }
+
+  next = gone.leaf.next else return
+  if gone.leaf.previous is none {
+    head = PagedLeaf { page: next, leaf: @pages.load<Leaf>(next) }
+    @change_key(head, PagedLeaf { page: next, leaf: Leaf { ..head.leaf, previous: none } })
+  }
+
+  link_back(edit @pages, next, gone.leaf.previous)
 }
 
 // Gives the leaf at `page` a new last flight, which ends at `following`, in the leaf at `next`.
 fn Store.link_forward(edit self, page: PageId, next: PageId?, following: Position?) {
   // The link is all that changes in the leaf.
   claim if succeeds {
-    last Store.save_part(_, saved, end, _) returned _
+    last Store.save_leaf(_, saved, end, _) returned _
       and saved.page == page
       and end == following
       and any Pager.load<Leaf>(_, home) returned was {
@@ -209,15 +201,11 @@ fn Store.link_forward(edit self, page: PageId, next: PageId?, following: Positio
       }
   }
 
-  @save_part(Part { page, leaf: Leaf { ..@pages.load<Leaf>(page), next } }, following, :same_parent)
+  linked = PagedLeaf { page, leaf: Leaf { ..@pages.load<Leaf>(page), next } }
+  @save_leaf(linked, following, :same_parent)
 }
 
-fn Store.change_key(edit self, page: PageId, was: Leaf, now: Leaf) {
-  @directory.remove(edit @pages, entry_for(page, was))
-  @directory.insert(edit @pages, entry_for(page, now))
-}
-
-fn entry_for(page: PageId, listed: Leaf) -> directory.Entry {
-  since = if listed.previous is none { head_time } else { listed.positions[0].time }
-  directory.Entry { bird: listed.bird, since, page }
+fn Store.change_key(edit self, was: PagedLeaf, now: PagedLeaf) {
+  @directory.remove(edit @pages, was.entry())
+  @directory.insert(edit @pages, now.entry())
 }
