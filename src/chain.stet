@@ -57,36 +57,36 @@ pub fn divide(edit pages: Pager, grown: PagedLeaf, capacity: Capacity) -> List<P
 
   filling = if grown.leaf.next is none { Filling.packed } else { Filling.even }
   bundles = leaf.split(grown.leaf.positions, capacity, filling)
-  var homes: List<PageId> = [grown.page]
+  var part_pages: List<PageId> = [grown.page]
   for count in 1..bundles.size {
-    invariant homes.size == count and homes[0] == grown.page
-    invariant every i in 1..homes.size {
-      is_allocated(homes[i])
-        and pages.allocated.has(homes[i])
-        and every j in 1..i { homes[j] != homes[i] }
+    invariant part_pages.size == count and part_pages[0] == grown.page
+    invariant every i in 1..part_pages.size {
+      is_allocated(part_pages[i])
+        and pages.allocated.has(part_pages[i])
+        and every j in 1..i { part_pages[j] != part_pages[i] }
     }
 
-    homes.push(pages.allocate())
+    part_pages.push(pages.allocate())
   }
 
   var parts = List<PagedLeaf>()
   for index, positions in bundles {
     invariant parts.size == index
     invariant every i, part in parts {
-      part.page == homes[i]
+      part.page == part_pages[i]
         and part.leaf.bird == grown.leaf.bird
         and part.leaf.positions.size <= capacity
-        and part.leaf.previous == (homes.get(i - 1) else grown.leaf.previous)
-        and part.leaf.next == (homes.get(i + 1) else grown.leaf.next)
+        and part.leaf.previous == (part_pages.get(i - 1) else grown.leaf.previous)
+        and part.leaf.next == (part_pages.get(i + 1) else grown.leaf.next)
     }
 
     parts.push(PagedLeaf {
-      page: homes[index],
+      page: part_pages[index],
       leaf: Leaf {
         bird: grown.leaf.bird,
         positions,
-        previous: homes.get(index - 1) else grown.leaf.previous,
-        next: homes.get(index + 1) else grown.leaf.next,
+        previous: part_pages.get(index - 1) else grown.leaf.previous,
+        next: part_pages.get(index + 1) else grown.leaf.next,
         parent: if index == 0 { grown.leaf.parent } else { none },
       },
     })

@@ -1,15 +1,15 @@
 // Stands in for the pager. Each write gets a new checksum, as each change to a real sheet does.
 type Shelf { sheets: Map<PageId, (u32, Sheet)> = Map(), writes: u32 = 0 }
 
-fn Shelf.store(edit self, home: PageId?, sheet: Sheet) -> Link {
-  page = home else @sheets.size
+fn Shelf.store(edit self, old_page: PageId?, sheet: Sheet) -> Link {
+  page = old_page else @sheets.size
   @writes += 1
   @sheets[page] = (@writes, sheet)
   Link { page, checksum: @writes }
 }
 
 fn Shelf.save_and_reload(edit self, take ledger: Ledger, changed: [PageId]) -> Ledger {
-  first = ledger.save(changed, (home, sheet) => @store(home, sheet))
+  first = ledger.save(changed, (old_page, sheet) => @store(old_page, sheet))
   var reloaded = Ledger(first, ledger.sheet_size)
   reloaded.load_sheets(link => {
     (checksum, sheet) = @sheets[link.page]

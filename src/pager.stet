@@ -273,8 +273,8 @@ fn Pager.write_changes(self, saved_count: Size) {
 
 // Stores the header and the ledger's sheets, which the ledger doesn't list.
 fn Pager.store_header(edit self) {
-  first_sheet = @ledger.save(@changed.keys(), (home, sheet) => {
-    page = home else replace(edit @page_count, @page_count + 1)
+  first_sheet = @ledger.save(@changed.keys(), (old_page, sheet) => {
+    page = old_page else replace(edit @page_count, @page_count + 1)
     @changed[page] = encode(page, sheet)
     Link { page, checksum: stored_checksum(@changed[page]) }
   })

@@ -84,13 +84,13 @@ pub fn SpatialTree.put(
 ) {
   // The leaf is stored, and the tree changes nothing in this or any other leaf but its parent.
   claim if succeeds {
-    any Pager.store<Leaf>(_, home, stored) returned _ {
-      home == page and differ_only_in_parent(stored, leaf)
+    any Pager.store<Leaf>(_, written, stored) returned _ {
+      written == page and differ_only_in_parent(stored, leaf)
     }
   }
 
-  claim before Pager.store<Leaf>(_, home, stored) {
-    (home == page and differ_only_in_parent(stored, leaf)) or is_reparented(home, stored)
+  claim before Pager.store<Leaf>(_, written, stored) {
+    (written == page and differ_only_in_parent(stored, leaf)) or is_reparented(written, stored)
   }
 
   (parent, node) = @choose_parent(edit pages, Child { bounds, page }, leaf.parent, placement)
@@ -101,7 +101,7 @@ pub fn SpatialTree.put(
 
 // Forgets the leaf or the node at `page`, and frees each node that's left empty.
 pub fn SpatialTree.remove(edit self, edit pages: Pager, page: PageId, parent: PageId?) {
-  claim before Pager.store<Leaf>(_, home, stored) { is_reparented(home, stored) }
+  claim before Pager.store<Leaf>(_, written, stored) { is_reparented(written, stored) }
 
   parent_page = parent else fail Damaged { page, problem: "it has no parent" }
   var node = pages.load<Node>(parent_page)
@@ -149,7 +149,7 @@ fn SpatialTree.choose_parent(
 
 // Stores a node, splits it if it's too full, and brings its ancestors up to date.
 fn SpatialTree.save(edit self, edit pages: Pager, page: PageId, take node: Node) {
-  claim before Pager.store<Leaf>(_, home, stored) { is_reparented(home, stored) }
+  claim before Pager.store<Leaf>(_, written, stored) { is_reparented(written, stored) }
 
   if node.parent is some(parent_page) {
     var parent = load_at_level(pages, parent_page, node.level + 1)

@@ -196,8 +196,8 @@ fn Store.link_forward(edit self, page: PageId, next: PageId?, following: Positio
     last Store.save_leaf(_, saved, end, _) returned _
       and saved.page == page
       and end == following
-      and any Pager.load<Leaf>(_, home) returned was {
-        home == page and saved.leaf == Leaf { ..was, next }
+      and any Pager.load<Leaf>(_, loaded) returned was {
+        loaded == page and saved.leaf == Leaf { ..was, next }
       }
   }
 
