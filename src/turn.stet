@@ -15,8 +15,16 @@ pub const right_of_way = 10s
 // If that wasn't enough, it closes once more, when the readers that were in the way have left.
 const second_chance = 2s
 
-// Commands tell each other these things by locking one byte of the pages for each.
-type Sign = first_in_line | door_closed | early_reader
+// Commands tell each other these things by locking one byte of the pages for each. Only the command
+// that set a sign can clear it, and it loses all of its signs when its turn ends or it's killed.
+type Sign =
+  // One writer has the right to close the door. It keeps this sign to the end of its turn.
+  | first_in_line
+  // New readers have to wait. That writer clears this once it has the lock, or its time runs out.
+  | door_closed
+  // A reader got in while no writer was first in line. It keeps this sign to the end of its turn,
+  // so that a writer can tell when all the readers that came before it have left.
+  | early_reader
 
 // It lasts until it's dropped.
 pub type Turn { lock: io.Lock, signs: io.File }
@@ -34,15 +42,20 @@ pub fn wait_for_turn(home: Home, access: Access) -> Turn {
 }
 
 fn lock_to_read(folder: io.Folder, signs: io.File) -> io.Lock {
-  var wait = Wait { start: Clock.monotonic() }
-  while is_shown(signs, :door_closed) { wait.pause(folder) }
-
+  wait_until_cleared(folder, signs, :door_closed)
   lock = folder.lock(shared: true)
   if not is_shown(signs, :first_in_line) { _ = set_sign(signs, :early_reader, :shared) }
   lock
 }
 
+// A writer goes through these stages until one gives it the lock. The last holds nobody back, and
+// just waits for a moment when the store is idle.
 fn lock_to_write(folder: io.Folder, signs: io.File) -> io.Lock {
+  wait_in_line(folder, signs) else hold_readers_back(folder, signs) else folder.lock()
+}
+
+// Returns none once this writer is first in line, or the lock if the store falls idle before that.
+fn wait_in_line(folder: io.Folder, signs: io.File) -> io.Lock? {
   var wait = Wait { start: Clock.monotonic() }
   while not set_sign(signs, :first_in_line, :exclusive) {
     // The first in line may have been suspended, so an idle store isn't left for it.
@@ -50,12 +63,17 @@ fn lock_to_write(folder: io.Folder, signs: io.File) -> io.Lock {
     wait.pause(folder)
   }
 
-  if lock_behind_door(folder, signs, right_of_way) is some(lock) { return lock }
-  if not is_shown(signs, :early_reader) { return folder.lock() }
+  none
+}
 
-  wait = Wait { start: Clock.monotonic() }
-  while is_shown(signs, :early_reader) { wait.pause(folder) }
-  lock_behind_door(folder, signs, second_chance) else folder.lock()
+// Closes the door, and closes it once more if an early reader outlasts that. Returns none if that
+// doesn't get this writer the lock.
+fn hold_readers_back(folder: io.Folder, signs: io.File) -> io.Lock? {
+  if lock_behind_door(folder, signs, right_of_way) is some(lock) { return lock }
+  if not is_shown(signs, :early_reader) { return none }
+
+  wait_until_cleared(folder, signs, :early_reader)
+  lock_behind_door(folder, signs, second_chance)
 }
 
 fn lock_behind_door(folder: io.Folder, signs: io.File, limit: Duration) -> io.Lock? {
@@ -86,6 +104,11 @@ fn is_shown(signs: io.File, sign: Sign) -> Bool {
     :unlocked => false
     :failed(reason) => fail signs.error(reason)
   }
+}
+
+fn wait_until_cleared(folder: io.Folder, signs: io.File, sign: Sign) {
+  var wait = Wait { start: Clock.monotonic() }
+  while is_shown(signs, sign) { wait.pause(folder) }
 }
 
 // Waits for a sign as `io.lock` waits for a lock: it looks less and less often, and says so once it
