@@ -4,6 +4,11 @@ import file_details
 import io
 import system
 
+// The files in the folder. They're Literals, since a Path would treat other text as outside data,
+// and follow fewer links for it.
+pub const pages_name: Literal = "pages"
+pub const journal_name: Literal = "journal"
+
 pub type Access = reading | writing
 
 // The path is private, and is only used to see whether it still leads to the folder.
@@ -19,7 +24,9 @@ pub fn Home.new(path: Path, access: Access) -> Home {
       :writing => io.Folder.open_to_edit(path)
     }
   } catch failure {
-    fail io.error("{path}/pages", failure.reason)
+    // The pages are what a command is after, so the message is the same whether it's they or their
+    // folder that's missing.
+    fail io.error("{path}/{pages_name}", failure.reason)
   }
 
   Home { path, folder }
@@ -35,10 +42,10 @@ pub fn Home.open_pages(self, access: Access) -> io.File {
   ]
 
   // A Folder follows no link by itself.
-  name: Text = if @folder.stat("pages")?.kind is some(:link) {
-    system.decode_file_name(file_details.link_target_in(@folder, "pages")).trim_prefix("./")
+  name: Text = if @folder.stat(pages_name)?.kind is some(:link) {
+    system.decode_file_name(file_details.link_target_in(@folder, pages_name)).trim_prefix("./")
   } else {
-    "pages"
+    pages_name
   }
 
   {
@@ -47,19 +54,20 @@ pub fn Home.open_pages(self, access: Access) -> io.File {
       :writing => @folder.open_to_write(name, create: false)
     }
   } catch failure {
-    @explain(failure)
+    @fail_as_replaced_or(failure)
   }
 }
 
-// Passes a failure on, unless the store has been replaced. It may then have been removed too.
-pub fn Home.explain(self, failure: io.Error) -> never {
+// A store that's replaced may be removed too, which makes its file operations fail. So this fails
+// with `Replaced` if the path has left the folder, and otherwise with the operation's own failure.
+pub fn Home.fail_as_replaced_or(self, failure: io.Error) -> never {
   if not leads_to(@path, @folder.stat()) { fail Replaced {} }
   fail failure
 }
 
 // Fails unless a command that started now would open this folder and these pages.
 pub fn Home.confirm(self, pages: io.File) {
-  if not leads_to(@path, @folder.stat()) or not leads_to("{@path}/pages", pages.stat()) {
+  if not leads_to(@path, @folder.stat()) or not leads_to("{@path}/{pages_name}", pages.stat()) {
     fail Replaced {}
   }
 }

@@ -153,7 +153,7 @@ fn run(command: Command) {
     home.Home.new,
     home.Home.open_pages,
     home.Home.confirm,
-    home.Home.explain,
+    home.Home.fail_as_replaced_or,
     io.Folder.open_or_create,
     io.Folder.lock,
     io.Folder.exists,

@@ -8,7 +8,7 @@ import bytes { Anywhere, Bytes }
 import crc
 import io
 import system
-import ./home { Access, Home }
+import ./home { Access, Home, journal_name, pages_name }
 import ./ledger { Ledger, Link, Sheet }
 import ./turn { Turn, wait_for_turn }
 
@@ -68,12 +68,12 @@ pub fn create<T: Bytes<Anywhere>>(path: Path, root: T) {
   _lock = folder.lock()
 
   // Another file's journal would be rolled back into this one.
-  if folder.exists("journal") { fail folder.error("journal", :exists) }
+  if folder.exists(journal_name) { fail folder.error(journal_name, :exists) }
 
   root_image = encode(root_page, root)
   first_sheet = Sheet { checksums: [none, stored_checksum(root_image)] }
   header = Header { page_count: root_page + 1, first_sheet }
-  folder.save_new("pages", encode(header_page, header) + root_image)
+  folder.save_new(pages_name, encode(header_page, header) + root_image)
 }
 
 // Waits for its turn: there can be many readers or one writer.
@@ -129,7 +129,7 @@ pub fn open(path: Path, access: Access) -> Pager {
     if not journal.fits(read_image(pager.file, header_page)) { fail ForeignJournal {} }
     match access {
       :reading => pager.changed = journal.originals
-      :writing => pager.roll_back(journal) catch failure { pager.home.explain(failure) }
+      :writing => pager.roll_back(journal) catch failure { pager.home.fail_as_replaced_or(failure) }
     }
   }
 
@@ -229,7 +229,7 @@ pub fn Pager.commit(take self) {
   saved_count = @load<Header>(header_page).page_count
   @store_header()
   @confirm()
-  @write_changes(saved_count) catch io.Error(failure) { @home.explain(failure) }
+  @write_changes(saved_count) catch io.Error(failure) { @home.fail_as_replaced_or(failure) }
   @confirm()
 }
 
@@ -268,7 +268,7 @@ fn Pager.write_changes(self, saved_count: Size) {
     fail failure
   }
 
-  @home.folder.remove("journal")
+  @home.folder.remove(journal_name)
 }
 
 // Stores the header and the ledger's sheets, which the ledger doesn't list.
@@ -306,17 +306,17 @@ fn Pager.roll_back(self, journal: Journal) {
 
   @file.resize(journal.page_count * page_size)
   write_images(@file, journal.originals)
-  @home.folder.remove("journal")
+  @home.folder.remove(journal_name)
 }
 
 fn save_journal(folder: io.Folder, journal: Journal) {
   contents = bytes.encode(journal)
-  folder.save("journal", concat([crc.crc32c(0, contents).le_bytes(), contents]))
+  folder.save(journal_name, concat([crc.crc32c(0, contents).le_bytes(), contents]))
 }
 
 // A journal appears whole or not at all, so one that's unreadable wasn't just cut short by a kill.
 fn read_journal(folder: io.Folder) -> Journal? {
-  saved = folder.read("journal") catch io.Error { reason: :missing, .. } { return none }
+  saved = folder.read(journal_name) catch io.Error { reason: :missing, .. } { return none }
   expected = saved.le32(0) else fail DamagedJournal {}
   if crc.crc32c(0, saved[4..]) != expected { fail DamagedJournal {} }
 
