@@ -75,11 +75,7 @@ pub fn Store.commit(take self) {
 }
 
 // What a batch does with its rows.
-pub table Action | past_tense: Str {
-  add            | "added"
-  withdraw       | "withdrew"
-  restore        | "restored"
-}
+pub type Action = add | withdraw | restore
 
 // How many rows took effect, and how many `add` skipped as withdrawn. The rest were repeats.
 pub data Tally { changed: Size = 0, withdrawn: Size = 0 }

@@ -1,17 +1,18 @@
-// The flights command, which drives the storage engine.
+// The flights command. It reads the command line, passes each command on, and turns any failure
+// into a message and an exit code.
 import cli
 import io
 import system
 import time
-import ./audit
 import ./batch
-import ./flight_store { Action, Settings, Tally }
+import ./flight_store { Settings }
 import ./home
 import ./leaf
 import ./pager
 import ./region { Area, Period, Region }
 import ./report
 import ./spatial
+import ./transaction
 
 // Nothing changes a store's files behind the journal's back.
 claim never uses files except [files.read, pager.create, pager.open, pager.Pager.commit]
@@ -82,70 +83,6 @@ fn period(since: Moment?, until: Moment?) -> Period {
   Period { since: since else region.earliest, until: until else region.latest }
 }
 
-data InTwoPlaces { name: Text, time: Moment }
-data NoSuchPosition { name: Text, time: Moment }
-
-fn apply_batch(action: Action, folder: Path, file: Path?) {
-  // A batch has one commit, which no refusal comes before, and is only acknowledged after it.
-  claim flight_store.Store.commit.calls.size <= 1
-  claim before flight_store.Store.commit(_) { flight_store.Store.apply never failed }
-  claim before flight_store.Store.apply(_, _, _, _) { flight_store.Store.commit never called }
-  claim before Console.print(_) { flight_store.Store.commit returned _ }
-
-  // Since its last write, the path has been seen to name the store that was opened.
-  claim before Console.print(_) {
-    last home.Home.confirm returned _
-      and after pager.Pager.write_changes(_, _) returned _ { home.Home.confirm returned _ }
-  }
-
-  // That commit has every bird's rows.
-  claim before flight_store.Store.commit(_) {
-    last batch.read returned rows and every name, positions in rows.by_bird {
-      flight_store.Store.apply(_, action, name, positions) returned _
-    }
-  }
-
-  claim if succeeds { flight_store.Store.commit returned _ }
-
-  // The input is read before the store is locked, so that a slow pipe holds nobody up.
-  batch.Batch { by_bird, size } = batch.read(io.reader_or_stdin(file))
-  var store = flight_store.open(folder, :writing), total = Tally {}
-  for name, positions in take by_bird {
-    tally = store.apply(action, name, positions) catch failure {
-      match failure {
-        leaf.Conflict(conflict) => fail InTwoPlaces { name, time: conflict.time }
-        leaf.Missing(missing) => fail NoSuchPosition { name, time: missing.time }
-        pager.Damaged(damage) => fail damage
-        io.Error(error) => fail error
-      }
-    }
-
-    total.changed += tally.changed
-    total.withdrawn += tally.withdrawn
-  }
-
-  store.commit()
-  Console.print(acknowledgment(action, size, total))
-}
-
-fn acknowledgment(action: Action, rows: Size, tally: Tally) -> Text {
-  changed = tally.changed.with_noun("position", "positions")
-  repeats = (rows - tally.changed - tally.withdrawn).with_noun("repeat", "repeats")
-  line = "{action.past_tense} {changed}, skipped {repeats}"
-  if tally.withdrawn == 0 { line } else { "{line} and {tally.withdrawn.with_commas()} withdrawn" }
-}
-
-fn check(store: flight_store.Store) {
-  summary = audit.check(store)
-  counts = [
-    summary.birds.with_noun("bird", "birds"),
-    summary.positions.with_noun("position", "positions"),
-    summary.leaves.with_noun("leaf", "leaves"),
-    summary.pages.with_noun("page", "pages"),
-  ]
-  Console.print("ok: {counts.join(", ")}, max silence {store.settings.max_silence}")
-}
-
 fn run(command: Command) {
   // A command opens one folder, and reaches the store's files through it alone.
   claim home.Home.new.calls.size + io.Folder.open_or_create.calls.size <= 1
@@ -179,9 +116,9 @@ fn run(command: Command) {
       leaf_capacity: options.leaf_size,
       fanout: spatial.max_fanout,
     })
-    :add(store, file) => apply_batch(:add, store.path(), file?.path())
-    :withdraw(store, file) => apply_batch(:withdraw, store.path(), file?.path())
-    :restore(store, file) => apply_batch(:restore, store.path(), file?.path())
+    :add(store, file) => transaction.apply_batch(:add, store.path(), file?.path())
+    :withdraw(store, file) => transaction.apply_batch(:withdraw, store.path(), file?.path())
+    :restore(store, file) => transaction.apply_batch(:restore, store.path(), file?.path())
     :withdrawn(store, bird) => report.withdrawn(open_to_read(store), bird)
     :birds(store) => report.birds(open_to_read(store))
     :track(store, bird, options) =>
@@ -198,7 +135,7 @@ fn run(command: Command) {
       options.before,
       options.after,
     )
-    :check(store) => check(open_to_read(store))
+    :check(store) => report.check(open_to_read(store))
   }
 }
 
@@ -220,9 +157,9 @@ pub fn main() -> u8 {
   run(command) catch failure {
     return match failure {
       batch.InvalidRow(row) => complain(:refused, "line {row.line}: {row.problem}")
-      InTwoPlaces(bird) =>
+      transaction.InTwoPlaces(bird) =>
         complain(:refused, "{bird.name} can't be in two places at {time.Timestamp.of(bird.time)}")
-      NoSuchPosition(bird) =>
+      transaction.NoSuchPosition(bird) =>
         complain(:refused, "no such position: {bird.name} at {time.Timestamp.of(bird.time)}")
       report.UnknownBird(bird) => complain(:refused, "there's no bird named {bird.name}")
       io.Error(error) => complain(:file, error.unquoted())

@@ -1,12 +1,13 @@
-// Answers each kind of query as CSV on standard output.
+// Words each command's answer. A query's is CSV, and those of `check` and a batch are one line.
 import csv
 import io
 import time
-import ./search
+import ./audit
 import ./crossing { crossings_of }
-import ./flight_store { Store }
+import ./flight_store { Action, Store, Tally }
 import ./position { Position }
 import ./region { Period, Region }
+import ./search
 import ./silence { Suspect }
 import ./walk { Cursor }
 
@@ -102,6 +103,30 @@ spec fn no_crossing_spans_a_silence(max_silence: Duration) -> Bool {
       if suspect.is_longer_than(max_silence) and crossing.meets(suspect) { suspect.is_ruled_out() }
     }
   }
+}
+
+pub fn check(store: Store) {
+  summary = audit.check(store)
+  counts = [
+    summary.birds.with_noun("bird", "birds"),
+    summary.positions.with_noun("position", "positions"),
+    summary.leaves.with_noun("leaf", "leaves"),
+    summary.pages.with_noun("page", "pages"),
+  ]
+  Console.print("ok: {counts.join(", ")}, max silence {store.settings.max_silence}")
+}
+
+pub fn acknowledgment(action: Action, rows: Size, tally: Tally) -> Text {
+  changed = tally.changed.with_noun("position", "positions")
+  repeats = (rows - tally.changed - tally.withdrawn).with_noun("repeat", "repeats")
+  line = "{past_tense(action)} {changed}, skipped {repeats}"
+  if tally.withdrawn == 0 { line } else { "{line} and {tally.withdrawn.with_commas()} withdrawn" }
+}
+
+table past_tense(action: Action) -> Str {
+  :add      => "added"
+  :withdraw => "withdrew"
+  :restore  => "restored"
 }
 
 fn print_table<E>(header: [Text], fill: fn(fn([Text]) fails io.Error) fails E | io.Error) {
