@@ -59,6 +59,10 @@ Search is cli.Cli {
   area as "--area WEST,SOUTH,EAST,NORTH", max_absence as "--max-absence DURATION"
 }
 
+fn Search.region(self) -> Region { Region(@area, period(@since, @until)) }
+
+// This lists a Search's options again, since the comments are the help, and `journeys --help` has
+// to say that the period limits the crossings and not the journeys.
 data Journeys {
   area: Area,           // a box in degrees, which spans the antimeridian if EAST is less than WEST
   since: Moment?,       // look for crossings only from this time
@@ -73,6 +77,10 @@ Journeys is cli.Cli {
   max_absence as "--max-absence DURATION",
   before as "--before DURATION",
   after as "--after DURATION"
+}
+
+fn Journeys.search(self) -> Search {
+  Search { area: @area, since: @since, until: @until, max_absence: @max_absence }
 }
 
 fn is_period(since: Moment?, until: Moment?) -> Bool {
@@ -123,14 +131,11 @@ fn run(command: Command) {
     :birds(store) => report.birds(open_to_read(store))
     :track(store, bird, options) =>
       report.track(open_to_read(store), bird, period(options.since, options.until))
-    :crossings(store, options) => report.crossings(
-      open_to_read(store),
-      Region(options.area, period(options.since, options.until)),
-      options.max_absence,
-    )
+    :crossings(store, options) =>
+      report.crossings(open_to_read(store), options.region(), options.max_absence)
     :journeys(store, options) => report.journeys(
       open_to_read(store),
-      Region(options.area, period(options.since, options.until)),
+      options.search().region(),
       options.max_absence,
       options.before,
       options.after,
