@@ -1,30 +1,7 @@
-import file_details
-import sim
 import system { FakeDisk }
-import tasks
-import ./turn { right_of_way }
+import ./notes { Note, create_old_notes, new_notes, old_notes, read_notes, write_notes }
 
 with Fs, Disk, FileInfo, FileControl = FakeDisk.new()
-
-data Note is Bytes { text: Text }
-
-fn write_notes(text: Str) {
-  var pager = open("store", :writing)
-  pager.store(root_page, Note { text })
-  added = pager.allocate()
-  pager.store(added, Note { text })
-  pager.commit()
-}
-
-fn read_notes() -> List<Text> {
-  pager = open("store", :reading)
-  List.filled_by(pager.page_count - 1, index => pager.load<Note>(root_page + index).text)
-}
-
-fn create_old_notes() {
-  create("store", Note { text: "" })
-  write_notes("old")
-}
 
 test "a change is seen at once by its writer, and by others only if it's committed" {
   create_old_notes()
@@ -33,13 +10,13 @@ test "a change is seen at once by its writer, and by others only if it's committ
   expect pager.load<Note>(root_page).text == "dropped"
 
   _ = take pager
-  expect read_notes() == ["old", "old"]
+  expect read_notes() == old_notes
 }
 
 test "creating never replaces pages" {
   create_old_notes()
   expect create("store", Note { text: "" }) fails io.Error { reason: :exists, .. }
-  expect read_notes() == ["old", "old"]
+  expect read_notes() == old_notes
 }
 
 test "a flipped bit is noticed in any part of any page" {
@@ -99,10 +76,10 @@ test "a file from before the ledger is read, and its pages are covered as they c
   create_old_notes()
   put_back(header_page, encode(header_page, HeaderWithoutLedger { page_count: 3 }))
   older_file = io.read("store/pages")
-  expect read_notes() == ["old", "old"]
+  expect read_notes() == old_notes
 
   write_notes("new")
-  expect read_notes() == ["new", "old", "new"]
+  expect read_notes() == new_notes
 
   put_back(root_page, older_file)
   expect read_notes() fails Damaged { page: 1, problem: "it or the header is out of date" }
@@ -130,9 +107,6 @@ test "a page isn't read as another kind" {
   expect open("store", :reading).load<Header>(root_page) fails Damaged { page: 1, .. }
 }
 
-const before: List<Text> = ["old", "old"]
-const after: List<Text> = ["new", "old", "new"]
-
 test "a commit is all or nothing, wherever the power fails in it and in its recovery" {
   create_old_notes()
   Disk.garbles_torn_writes = true
@@ -143,7 +117,7 @@ test "a commit is all or nothing, wherever the power fails in it and in its reco
   Disk.restart(losses)
 
   survivor = read_notes()
-  expect survivor == after or (survivor == before and not is_acknowledged)
+  expect survivor == new_notes or (survivor == old_notes and not is_acknowledged)
 
   Disk.power_loss_after = each(0..10)
   _ = open("store", :writing) catch _ {}
@@ -171,41 +145,7 @@ test "a commit that's cut short after its folder was replaced harms neither stor
 
   io.remove_tree("store")
   io.rename("aside", "store")
-  expect read_notes() == before or read_notes() == after
-}
-
-test "pages that are swapped within their folder count as replaced" {
-  create_old_notes()
-  var pager = open("store", :writing)
-  pager.store(root_page, Note { text: "new" })
-  io.save("store/pages", io.read("store/pages"))
-  expect pager.commit() fails home.Replaced {}
-  expect read_notes() == before
-}
-
-test "a path that has come to name no folder counts as replaced" {
-  create_old_notes()
-  pager = open("store", :writing)
-  io.rename("store", "aside")
-  expect pager.confirm() fails home.Replaced {}
-
-  targets: List<Path> = ["nowhere", "aside/pages", "store"]
-  for target in targets {
-    file_details.make_symlink(target, "store")
-    expect pager.confirm() fails home.Replaced {}
-    io.remove("store")
-  }
-
-  file_details.make_symlink("aside", "store")
-  pager.confirm()
-}
-
-test "the pages may be a link to a file in their folder" {
-  create_old_notes()
-  io.rename("store/pages", "store/spring")
-  file_details.make_symlink_below(io.Folder.open_to_edit("store"), "pages", "spring")
-  write_notes("new")
-  expect read_notes() == after
+  expect read_notes() == old_notes or read_notes() == new_notes
 }
 
 test "a commit whose write fails puts the file back at once" {
@@ -337,7 +277,7 @@ test "a journal is used whether the header is old, new or torn" {
   written = io.read("store/pages")
   cut = each(0, 512, page_size)
   io.save("store/pages", original[..cut] + written[cut..])
-  expect read_notes() == before
+  expect read_notes() == old_notes
 
   _ = open("store", :writing)
   expect io.read("store/pages") == original
@@ -354,163 +294,10 @@ test "an earlier build's journal is still rolled back" {
   originals[root_page] = original[page_size..2 * page_size]
   contents = bytes.encode(JournalWithoutHeader { page_count: 3, originals })
   io.save("store/journal", concat([crc.crc32c(0, contents).le_bytes(), contents]))
-  expect read_notes() == before
+  expect read_notes() == old_notes
 
   _ = open("store", :writing)
   expect io.read("store/pages") == original
-}
-
-// Opens the file again and again until `end`, and keeps it open for `hold` each time.
-fn keep_opening(access: Access, hold: Duration, end: MonotonicTime) {
-  while Clock.monotonic() < end {
-    _pager = open("store", access)
-    _ = tasks.sleep(hold)
-  }
-}
-
-fn time_to_open(access: Access) -> Duration {
-  start = Clock.monotonic()
-  _pager = open("store", access)
-  Clock.monotonic() - start
-}
-
-test "a writer gets its turn between readers that overlap" {
-  create_old_notes()
-  end = Clock.monotonic() + 5s
-  _ = tasks.all(
-    () => {
-      _ = tasks.sleep(50ms)
-      expect time_to_open(:writing) < 1s
-    },
-    () => keep_opening(:reading, 200ms, end),
-    () => keep_opening(:reading, 330ms, end),
-  )
-}
-
-type Millis = Int where 20 <= it <= 500
-
-test "whoever comes waits only for the readers that were there first" (
-  holds: [Millis; 4],
-  arrival: Millis,
-  access: Access,
-) {
-  create_old_notes()
-  end = Clock.monotonic() + 2s
-  longest = 1ms * (holds.max() else never)
-  _ = tasks.all(
-    () => {
-      _ = tasks.sleep(1ms * arrival)
-      expect time_to_open(access) <= longest + 20ms
-    },
-    () => tasks.map(holds, hold => keep_opening(:reading, 1ms * hold, end)),
-  )
-}
-
-test "a reader that needs another reader isn't stuck behind a waiting writer" {
-  sim.set_max_delay(0ms)
-  create_old_notes()
-  _ = tasks.all(
-    () => {
-      _outer = open("store", :reading)
-      _ = tasks.sleep(1s)
-      expect time_to_open(:reading) <= right_of_way
-      expect time_to_open(:reading) == 0s
-    },
-    () => {
-      _ = tasks.sleep(10ms)
-      write_notes("new")
-    },
-  )
-
-  expect read_notes() == after
-}
-
-fn write_after(delay: Duration) {
-  _ = tasks.sleep(delay)
-  write_notes("new")
-}
-
-test "eight waiting writers hold a reader back no longer than one does" {
-  sim.set_max_delay(0ms)
-  create_old_notes()
-  _ = tasks.all(
-    () => {
-      _unread = open("store", :reading)
-      _ = tasks.sleep(1s)
-      expect time_to_open(:reading) <= 10s
-      _ = tasks.sleep(1s)
-      expect time_to_open(:reading) == 0s
-    },
-    () => tasks.map(List.filled(8, 10ms), delay => write_after(delay)),
-  )
-}
-
-fn time_lost_by_readers(end: MonotonicTime) -> Duration {
-  var lost = 0s
-  while Clock.monotonic() < end {
-    _ = tasks.sleep(500ms)
-    lost += time_to_open(:reading)
-  }
-
-  lost
-}
-
-type Seconds = Int where 1 <= it <= 25
-
-test "whenever writers come, readers lose about 10 seconds in all until one has its turn" (
-  arrivals: [Seconds?; 4],
-) {
-  sim.set_max_delay(0ms)
-  create_old_notes()
-  delays = arrivals.filter_map(arrival => arrival.map(seconds => 1s * seconds))
-  _ = tasks.all(
-    () => {
-      _unread = open("store", :reading)
-      expect time_lost_by_readers(Clock.monotonic() + 40s) <= 10.2s
-    },
-    () => tasks.map(delays, delay => write_after(delay)),
-  )
-
-  expect read_notes().size == 2 + delays.size
-}
-
-test "whenever writers come, each gets its turn between readers that overlap" (
-  holds: [Millis; 3],
-  arrivals: [Millis; 3],
-) {
-  create_old_notes()
-  end = Clock.monotonic() + 4s
-  _ = tasks.all(
-    () => tasks.map(arrivals, arrival => {
-      _ = tasks.sleep(1ms * arrival)
-      expect time_to_open(:writing) < 2s
-    }),
-    () => tasks.map(holds, hold => keep_opening(:reading, 1ms * hold, end)),
-  )
-}
-
-test "writers get their turn between readers that overlap, once a long one has left" {
-  create_old_notes()
-  start = Clock.monotonic()
-  _ = tasks.all(
-    () => keep_opening(:reading, 15s, start + 1s),
-    () => tasks.map([1009ms, 1430ms], hold => keep_opening(:reading, hold, start + 30s)),
-    () => {
-      _ = tasks.map([1s, 16s], delay => write_after(delay))
-      expect Clock.monotonic() - start < 20s
-    },
-  )
-}
-
-test "long readers that overlap give a writer only one more try, of 2 seconds" {
-  sim.set_max_delay(0ms)
-  create_old_notes()
-  end = Clock.monotonic() + 45s
-  _ = tasks.all(
-    () => tasks.map([15s, 23s], hold => keep_opening(:reading, hold, end)),
-    () => tasks.map([1s, 2s], delay => write_after(delay)),
-    () => expect 11s < time_lost_by_readers(end) <= 12.2s,
-  )
 }
 
 test "freed pages are used again before the file grows, even after a commit" {

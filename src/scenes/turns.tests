@@ -1,4 +1,4 @@
-// How commands that run at once take turns.
+// How commands that run at once take turns. How long each waits is tested in ../turn.tests.
 import io
 import server/scenarios { check_concurrent, main_host, start_command }
 import ./helpers { crane_rows, output, result_of, rows, whole_state, with_spring }
