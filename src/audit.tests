@@ -1,6 +1,6 @@
 import system { FakeDisk }
 import ./ledger
-import ./samples { at, minute, small_store }
+import ./samples { at, minute, overwrite_page, small_store }
 
 with Fs, Disk, FileInfo, FileControl = FakeDisk.new()
 
@@ -25,9 +25,6 @@ test "each kind of inconsistency is noticed" {
   expect (summary.birds, summary.positions, summary.leaves) == (1, 9, 3)
 
   var PagedLeaf { page, leaf } = store.leaf_for(0, minute(4))
-  store.commit()
-
-  var pages = pager.open("store", :writing)
   fault = each(Fault.all)
   match fault {
     :moved_position => leaf.positions[1].lat = 1
@@ -39,14 +36,13 @@ test "each kind of inconsistency is noticed" {
     :early_position => leaf.positions[0].time -= 1s
     :lost_first_position => _ = leaf.positions.remove(0)
     :cut_chain => leaf.next = none
-    :stray_page => page = pages.allocate()
+    :stray_page => {}
   }
 
-  pages.store(page, leaf)
-  pages.commit()
+  store = overwrite_page(store, if fault is :stray_page { none } else { page }, leaf)
 
   var problem = ""
-  _ = check(flight_store.open("store", :reading)) catch Damaged(damage) { problem = damage.problem }
+  _ = check(store) catch Damaged(damage) { problem = damage.problem }
   expect problem == fault.problem
 }
 
@@ -65,13 +61,9 @@ test "a position that's both in use and withdrawn is noticed" {
   _ = store.add("tern", List.filled_by(9, time => at(time, 0, 0)))
   _ = store.withdraw("tern", [at(4, 0, 0)])
   var PagedLeaf { page, leaf } = store.leaf_for(0, minute(4))
-  store.commit()
-
-  var pages = pager.open("store", :writing)
   leaf.positions.insert(1, at(4, 0, 0))
-  pages.store(page, leaf)
-  pages.commit()
-  expect check(flight_store.open("store", :reading)) fails Damaged {
+  store = overwrite_page(store, page, leaf)
+  expect check(store) fails Damaged {
     problem: "it has a position that's both in use and withdrawn",
     ..,
   }

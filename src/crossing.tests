@@ -1,7 +1,7 @@
 import system { FakeDisk }
 import ./position { Degrees, Position }
 import ./region { Area, Period, Region }
-import ./samples { at, minute, small_store }
+import ./samples { at, minute, pages_read, small_store }
 
 with Fs, Disk, FileInfo, FileControl = FakeDisk.new()
 
@@ -67,9 +67,8 @@ test "only a trip that's short enough, and could hide a silence, is read" {
 
   store = flight_store.open("store", :reading)
   stays = search.find_stays(store, Region(marsh))
-  reads = Disk.read_at.calls.size
-  _ = crossings_of(store, stays, max_absence)
-  expect (Disk.read_at.calls.size > reads) == is_read
+  reads = pages_read(() => { _ = crossings_of(store, stays, max_absence) })
+  expect (reads > 0) == is_read
 }
 
 type Microseconds = Int where 1 <= it <= 4

@@ -3,7 +3,7 @@ import system { FakeDisk }
 import ./audit
 import ./position { Degrees }
 import ./region { Period }
-import ./samples { at, minute, small_store }
+import ./samples { at, minute, overwrite_page, small_store }
 import ./walk
 
 with Fs, Disk, FileInfo, FileControl = FakeDisk.new()
@@ -99,16 +99,11 @@ test "a directory that leads to the wrong leaf is damage, and not a loop or a mi
   var store = small_store(10m)
   _ = store.add("tern", tern_at([0, 10, 20, 30, 40]))
   var PagedLeaf { page, leaf: second } = store.leaf_for(0, minute(30))
-  store.commit()
 
   // The second leaf no longer starts at minute 30, where the directory has it.
   (start, late) = each((25, 27), (35, 33))
   second.positions[0].time = minute(start)
-  var pages = pager.open("store", :writing)
-  pages.store(page, second)
-  pages.commit()
-
-  store = open("store", :writing)
+  store = overwrite_page(store, page, second, :writing)
   expect store.add("tern", tern_at([late])) fails Damaged {
     problem: "the directory leads to it for the wrong time",
     ..,
@@ -213,20 +208,14 @@ data RootBeforeWithdrawals is Bytes {
 test "a store from before withdrawals takes them" {
   var store = small_store(10m)
   _ = store.add("tern", tern_at([0, 1, 2, 3]))
-  store.commit()
+  root = RootBeforeWithdrawals {
+    settings: store.settings,
+    last_roster_page: store.roster.pages.last(),
+    directory: store.directory,
+    spatial: store.spatial,
+  }
 
-  var pages = pager.open("store", :writing)
-  Root { settings, last_roster_page, directory, spatial, .. } = pages.load<Root>(pager.root_page)
-  pages.store(pager.root_page, RootBeforeWithdrawals {
-    settings,
-    last_roster_page,
-    directory,
-    spatial,
-  })
-
-  pages.commit()
-
-  store = open("store", :writing)
+  store = overwrite_page(store, pager.root_page, root, :writing)
   expect store.withdraw("tern", tern_at([2, 3])) == 2
   expect store.restore("tern", tern_at([3])) == 1
   expect audit.check(store).positions == 3

@@ -4,7 +4,7 @@ import ./flight_store
 import ./model { Question, Sighting }
 import ./position { Degrees, Position }
 import ./region { Area, Period }
-import ./samples { at, minute, small_store }
+import ./samples { at, minute, pages_read, small_store }
 import ./walk
 
 with Fs, Disk, FileInfo, FileControl = FakeDisk.new()
@@ -64,12 +64,6 @@ test "crossings match a model that watches each bird fly" (
 
     expect found == question.crossings(sent, max_absence)
   }
-}
-
-fn pages_read(work: fn()) -> Int {
-  earlier = Disk.read_at.calls.size
-  work()
-  Disk.read_at.calls.size - earlier
 }
 
 test "a search and a track read few pages, whichever order the batches came in" {

@@ -1,8 +1,7 @@
 import system { FakeDisk }
-import ./pager
 import ./position { Degrees, Longitude }
 import ./region { Area, Region }
-import ./samples { at, minute, small_store }
+import ./samples { at, minute, overwrite_page, small_store }
 
 with Fs, Disk, FileInfo, FileControl = FakeDisk.new()
 
@@ -52,18 +51,9 @@ test "a link that leads back in a circle is damage, and isn't followed" {
   var store = small_store(2m)
   _ = store.add("tern", List.filled_by(6, time => at(time, 0, 0)))
   PagedLeaf { page, leaf: second } = store.leaf_for(0, minute(3))
-  store.commit()
-
-  var pages = pager.open("store", :writing)
-  pages.store(page, Leaf { ..second, previous: page })
-  pages.commit()
-
-  store = flight_store.open("store", :reading)
+  store = overwrite_page(store, page, Leaf { ..second, previous: page })
   var cursor = Cursor(store, 0, minute(3))
-  expect cursor.step_back(store) fails pager.Damaged {
-    problem: "it's out of order in its chain",
-    ..,
-  }
+  expect cursor.step_back(store) fails Damaged { problem: "it's out of order in its chain", .. }
 }
 
 test "a trip isn't followed from any position but the one where it begins" {
