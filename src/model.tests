@@ -20,7 +20,7 @@ pub const silent_minutes = 3
 
 pub data Sighting { bird: Bird, minute: Minute, row: Row, column: Column }
 pub data Question { minutes: [Minute; 2], rows: [Row; 2], west: Column, east: Column }
-pub data Stay { name: Text, entered: Moment, left: Moment, positions_inside: Size }
+pub data Crossing { name: Text, entered: Moment, left: Moment, positions_inside: Size }
 
 // The place is `row / scale` and `column / scale`.
 fn Question.has_place(self, row: Int, column: Int, scale: Int) -> Bool {
@@ -46,34 +46,39 @@ fn Question.has_bird(self, track: [Sighting], tick: Int) -> Bool {
   )
 }
 
-// Says whether a bird that's back `now` has flown here from this stay, and soon enough.
-fn Stay.goes_on(self, track: [Sighting], now: Moment, max_absence: Duration?) -> Bool {
+// Says whether a bird that's back `now` has flown here from this crossing, and soon enough.
+fn Crossing.goes_on(self, track: [Sighting], now: Moment, max_absence: Duration?) -> Bool {
   limit = max_absence else return false
   now <= @left + limit
     and journeys_of(track)
       .any(journey => journey[0].time() <= @left and now <= journey[journey.size - 1].time())
 }
 
-fn Question.stays(self, track: [Sighting], max_absence: Duration?) -> List<Stay> {
-  var stays = List<Stay>(), was_inside = false
+fn Question.crossings_of(self, track: [Sighting], max_absence: Duration?) -> List<Crossing> {
+  var crossings = List<Crossing>(), was_inside = false
   for tick in @minutes[0] * ticks_per_minute..=@minutes[1] * ticks_per_minute {
     is_inside = @has_bird(track, tick)
     if is_inside {
       now = minute(0) + tick_length * tick
       if not (was_inside
-          or (stays.last() is some(last) and last.goes_on(track, now, max_absence))) {
-        stays.push(Stay { name: track[0].bird.name, entered: now, left: now, positions_inside: 0 })
+          or (crossings.last() is some(last) and last.goes_on(track, now, max_absence))) {
+        crossings.push(Crossing {
+          name: track[0].bird.name,
+          entered: now,
+          left: now,
+          positions_inside: 0,
+        })
       }
 
-      edit stay = stays[stays.size - 1]
-      stay.left = now
-      stay.positions_inside += track.count(seen => seen.minute * ticks_per_minute == tick)
+      edit crossing = crossings[crossings.size - 1]
+      crossing.left = now
+      crossing.positions_inside += track.count(seen => seen.minute * ticks_per_minute == tick)
     }
 
     was_inside = is_inside
   }
 
-  stays
+  crossings
 }
 
 pub fn Question.region(self) -> Region {
@@ -109,10 +114,10 @@ pub fn track_of(sightings: [Sighting], name: Str) -> List<Sighting> {
   track
 }
 
-pub fn Question.crossings(self, sightings: [Sighting], max_absence: Duration?) -> List<Stay> {
+pub fn Question.crossings(self, sightings: [Sighting], max_absence: Duration?) -> List<Crossing> {
   Bird.all
-    .flat_map(bird => @stays(track_of(sightings, bird.name), max_absence))
-    .sorted_by(stay => stay.entered)
+    .flat_map(bird => @crossings_of(track_of(sightings, bird.name), max_absence))
+    .sorted_by(crossing => crossing.entered)
 }
 
 // Cuts a track at each silence that's too long.
@@ -128,9 +133,9 @@ pub fn journeys_of(track: [Sighting]) -> List<List<Sighting>> {
 
 pub fn Sighting.time(self) -> Moment { minute(@minute) }
 
-// Returns the part of the stay's journey that's within reach of it, or ends a segment that it
+// Returns the part of the crossing's journey that's within reach of it, or ends a segment that it
 // touches.
-pub fn Stay.journey(
+pub fn Crossing.journey(
   self,
   sightings: [Sighting],
   before: Duration,
@@ -138,18 +143,18 @@ pub fn Stay.journey(
 ) -> List<Sighting> {
   journeys = journeys_of(track_of(sightings, @name))
   whole = journeys.last_where(journey => journey[0].time() <= @entered)
-    else panic("a stay is part of a journey")
+    else panic("a crossing is part of a journey")
   var shown = List<Sighting>()
   for index, seen in whole {
     (previous, next) = (whole.get(index - 1) else seen, whole.get(index + 1) else seen)
-    touches_stay = previous.time() <= @left and @entered <= next.time()
-    if touches_stay or @entered - before <= seen.time() <= @left + after { shown.push(seen) }
+    touches_crossing = previous.time() <= @left and @entered <= next.time()
+    if touches_crossing or @entered - before <= seen.time() <= @left + after { shown.push(seen) }
   }
 
   shown
 }
 
-pub fn Stay.phase_of(self, seen: Sighting, question: Question) -> Text {
+pub fn Crossing.phase_of(self, seen: Sighting, question: Question) -> Text {
   if seen.time() < @entered { return "before" }
   if seen.time() > @left { return "after" }
   if question.has_place(seen.row, seen.column, 1) { "inside" } else { "away" }

@@ -11,36 +11,36 @@ with Fs, Disk, FileInfo, FileControl = FakeDisk.new()
 
 const marsh = Area { west: 4, south: 4, east: 6, north: 6 }
 
-fn marsh_crossings(store: Store) -> List<(Moment, Moment, Size)> {
-  find_stays(store, Region(marsh)).map(found => (found.entered, found.left, found.positions_inside))
+fn marsh_stays(store: Store) -> List<(Moment, Moment, Size)> {
+  find_stays(store, Region(marsh)).map(stay => (stay.entered, stay.left, stay.positions_inside))
 }
 
 test "a flight over the marsh is found, wherever it falls in or between leaves" {
   var store = small_store(10m)
   _ = store.add("tern", List.filled_by(each(1..8), index => at(-index, 0, 0)) + [at(10, 10, 10)])
-  expect marsh_crossings(store) == [(minute(4), minute(6), 0)]
+  expect marsh_stays(store) == [(minute(4), minute(6), 0)]
 }
 
 test "a silence crosses nothing, until a late position shortens it" {
   var store = small_store(10m)
   _ = store.add("tern", [at(-1, 0, 0), at(10, 10, 10)])
-  expect marsh_crossings(store).is_empty()
+  expect marsh_stays(store).is_empty()
 
   _ = store.add("tern", [at(0, 0, 0)])
-  expect marsh_crossings(store) == [(minute(4), minute(6), 0)]
+  expect marsh_stays(store) == [(minute(4), minute(6), 0)]
 }
 
 test "a late position can show that the bird went around" {
   var store = small_store(10m)
   _ = store.add("tern", [at(0, 0, 0), at(10, 10, 10)])
   _ = store.add("tern", [at(5, 10, 0)])
-  expect marsh_crossings(store).is_empty()
+  expect marsh_stays(store).is_empty()
 }
 
 test "a stay is one crossing across leaves, but two across a silence" {
   var store = small_store(10m)
   _ = store.add("tern", [0, 1, 2, 3, 4, 5, 6, 17].map(time => at(time, 5, 5)))
-  expect marsh_crossings(store) == [(minute(0), minute(6), 7), (minute(17), minute(17), 1)]
+  expect marsh_stays(store) == [(minute(0), minute(6), 7), (minute(17), minute(17), 1)]
 }
 
 test "crossings match a model that watches each bird fly" (
@@ -55,7 +55,7 @@ test "crossings match a model that watches each bird fly" (
 
   stays = find_stays(store, question.region())
   for max_absence in [none, some(0s), some(30s), some(2m), some(5m), some(20m)] {
-    found = crossings_of(store, stays, max_absence).map(crossing => model.Stay {
+    found = crossings_of(store, stays, max_absence).map(crossing => model.Crossing {
       name: store.roster.names[crossing.bird()],
       entered: crossing.entered(),
       left: crossing.left(),
@@ -90,7 +90,7 @@ test "a search and a track read few pages, whichever order the batches came in" 
   store.commit()
   store = flight_store.open("store", :reading)
   expect store.pages.page_count > 500
-  expect 1 <= pages_read(() => expect marsh_crossings(store).size == 1) <= 25
+  expect 1 <= pages_read(() => expect marsh_stays(store).size == 1) <= 25
 
   var positions = 0
   expect pages_read(() => walk.track(store, 3, Period {}, (_, _) => positions += 1)) <= 25

@@ -76,11 +76,14 @@ fn expect_model_track(sent: [Sighting], query: Query, name: Str) {
 fn expect_model_search(sent: [Sighting], query: Query) {
   var crossings = "crossing,bird,entered,left,positions_inside\n"
   var journeys = "crossing,bird,phase,time,lat,lon\n"
-  for index, stay in query.asked().crossings(sent, query.max_absence.map(limit => reach(limit))) {
-    label = "{index + 1},{stay.name}"
-    crossings.add("{label},{stamp(stay.entered)},{stamp(stay.left)},{stay.positions_inside}\n")
-    for seen in stay.journey(sent, reach(query.before), reach(query.after)) {
-      journeys.add("{label},{stay.phase_of(seen, query.asked())},{cells(seen)}\n")
+  for index, crossing in query.asked()
+      .crossings(sent, query.max_absence.map(limit => reach(limit))) {
+    label = "{index + 1},{crossing.name}"
+    crossings.add(
+      "{label},{stamp(crossing.entered)},{stamp(crossing.left)},{crossing.positions_inside}\n"
+    )
+    for seen in crossing.journey(sent, reach(query.before), reach(query.after)) {
+      journeys.add("{label},{crossing.phase_of(seen, query.asked())},{cells(seen)}\n")
     }
   }
 
