@@ -4,10 +4,12 @@ import file_details
 import io
 import system
 
-// The files in the folder. They're Literals, since a Path would treat other text as outside data,
-// and follow fewer links for it.
-pub const pages_name: Literal = "pages"
-pub const journal_name: Literal = "journal"
+// The files in the folder.
+pub const pages_name = "pages"
+pub const journal_name = "journal"
+
+// The name is spelled out, since a Path treats one that's filled in as outside data.
+fn pages_path(folder: Path) -> Path { "{folder}/pages" }
 
 pub type Access = reading | writing
 
@@ -24,9 +26,8 @@ pub fn Home.new(path: Path, access: Access) -> Home {
       :writing => io.Folder.open_to_edit(path)
     }
   } catch failure {
-    // The pages are what a command is after, so the message is the same whether it's they or their
-    // folder that's missing.
-    fail io.error("{path}/{pages_name}", failure.reason)
+    // This names the pages, so that a missing folder and an empty one get the same message.
+    fail io.error(pages_path(path), failure.reason)
   }
 
   Home { path, folder }
@@ -67,7 +68,7 @@ pub fn Home.fail_as_replaced_or(self, failure: io.Error) -> never {
 
 // Fails unless a command that started now would open this folder and these pages.
 pub fn Home.confirm(self, pages: io.File) {
-  if not leads_to(@path, @folder.stat()) or not leads_to("{@path}/{pages_name}", pages.stat()) {
+  if not leads_to(@path, @folder.stat()) or not leads_to(pages_path(@path), pages.stat()) {
     fail Replaced {}
   }
 }
