@@ -180,11 +180,12 @@ parts of the store that it reads and writes. None is about a whole store over it
 
 - **Each position is kept once, in time order.** When `add` succeeds, each row was found to be withdrawn,
   was already stored, or has been saved. Each part of a track that it changes stays in order, with no
-  repeats, loses nothing, and gains only the batch's rows. Looking up the bird and that part is only tested.
-- **Withdrawing loses nothing.** `withdraw` takes only the batch's positions from a track, and hands exactly
-  those to the withdrawn list. `restore` puts back exactly the rows that it finds on that list, and `add`
-  skips those. The list itself is only tested, as are keeping a withdrawn position out of every answer and
-  refusing to restore an unknown one.
+  repeats, loses nothing, and gains only the batch's rows. Looking up the bird is only tested, and that the
+  part is the right one is checked on every `add`.
+- **Only the named positions are withdrawn.** `withdraw` takes just the batch's positions from a track, and
+  hands exactly those to the withdrawn list. `restore` puts back exactly the rows that it finds on that
+  list, and `add` skips any that it finds there. The list itself is only tested, as are keeping a withdrawn
+  position out of every answer and refusing to restore an unknown one.
 - **A batch is saved before it's acknowledged,** and a refused one isn't saved. What a batch will overwrite
   is first copied to a *journal*, which is removed only once the changes, or their undoing, are synced to
   disk. Before reading a store, a command locks it and looks for a journal. That this order of steps
@@ -203,7 +204,8 @@ parts of the store that it reads and writes. None is about a whole store over it
   counts and order.
 - **Nothing is joined across too long a silence.** No crossing spans one, judged by the positions that the
   command read, and nor does a journey. `track` begins a new journey at exactly those silences. Which
-  positions `track` and `journeys` select, and their phases, are only tested.
+  positions `track` and `journeys` select, and their phases, are only tested. That a trip between two stays
+  is followed from its start is checked each time.
 
 ## What's only tested
 
@@ -223,8 +225,12 @@ what the checksums can't notice, and has the finer rules.
 
 ## Working on the code
 
-Run the proofs with `stet prove --thorough`, and the tests with `stet test --thorough --scripts`. The names
-in parentheses below are modules in src/.
+Run the proofs with `stet prove --thorough`, and the tests with `stet test --thorough --scripts`. Each
+module in src/ has any tests of its own beside it. Tests of whole commands are in src/scenes/, with a file
+for each subject, and the scripts in test/ try the built program.
+
+The names in parentheses here are modules. The program reads its command line (`main`), carries out any
+batch (`batch`, `transaction`), and words its answer (`report`).
 
 A store is one file of 4 KiB pages (`pager`), with a record of each page's latest checksum (`ledger`). Each
 command reads that record, which takes one page in 640. Before that, it opens the store's folder (`home`)
